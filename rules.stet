@@ -1,0 +1,80 @@
+// The description of a scale that a user writes, and what it means.
+
+// A band governs the numbers from `from` up to the start of the next band. Among those, it allows
+// the ones that are a whole number of steps from `origin`, which may lie outside the band.
+pub data Band { from: Int, step: Int, origin: Int }
+
+// Both ends are part of the stretch.
+pub data Stretch { from: Int, through: Int }
+
+pub data Rules {
+  // These go from lowest to highest.
+  bands: List<Band>,
+  // The last number that the last band governs.
+  through: Int = Int.max_value(),
+  // These are allowed too, even outside the bands. They may come in any order, and repeat.
+  extras: List<Int> = [],
+  // Nothing in these is allowed, not even an extra. They may come in any order, and overlap.
+  forbidden: List<Stretch> = [],
+}
+
+// Why some rules were refused. The number is an index into their `bands` or `forbidden`.
+pub type Problem =
+  | step_not_positive(Int)
+  | band_out_of_order(Int)
+  | band_past_end(Int)
+  | stretch_reversed(Int)
+
+pub Problem is Shown {
+  fn text(self) -> Text {
+    match self {
+      :step_not_positive(i) => "bands[{i}] needs a step of at least 1"
+      :band_out_of_order(i) => "bands[{i}] has to start above the band before it"
+      :band_past_end(i) => "bands[{i}] starts above `through`, where the bands end"
+      :stretch_reversed(i) => "forbidden[{i}] ends before it starts"
+    }
+  }
+}
+
+// Bands aren't sorted for the user, and stretches aren't turned around. Such a mistake is usually a
+// mistyped number, and carrying on would allow the wrong values.
+internal fn Rules.validate(self) fails Problem {
+  claim succeeds == @are_valid()
+
+  for i, band in @bands {
+    if band.step < 1 { fail :step_not_positive(i) }
+    if i > 0 and band.from <= @bands[i - 1].from { fail :band_out_of_order(i) }
+    if band.from > @through { fail :band_past_end(i) }
+  }
+
+  if @forbidden.find_where(stretch => stretch.through < stretch.from) is some(i) {
+    fail :stretch_reversed(i)
+  }
+}
+
+internal fn Rules.band_index(self, number: Int) -> Int? {
+  proved require @are_valid()
+  claim if result is some(i) { @governs(i, number) }
+  claim every i in 0..@bands.size {
+    if @governs(i, number) { result == i }
+  }
+
+  started = @bands.partition_point(band => band.from <= number)
+  if started == 0 or number > @through { none } else { started - 1 }
+}
+
+// The package's claims are written in terms of these definitions, which the code never calls.
+
+pub spec fn Rules.are_valid(self) -> Bool {
+  (every band in @bands { band.step >= 1 and band.from <= @through })
+    and (every j in 0..@bands.size {
+      every i in 0..j { @bands[i].from < @bands[j].from }
+    })
+    and (every stretch in @forbidden { stretch.from <= stretch.through })
+}
+
+pub spec fn Rules.governs(self, index: Int, number: Int) -> Bool {
+  0 <= index < @bands.size
+    and @bands[index].from <= number <= @through
+    and (index == @bands.size - 1 or number < @bands[index + 1].from)
+}

@@ -1,0 +1,50 @@
+const least = Int.min_value()
+const most = Int.max_value()
+
+fn band(from: Int, step: Int, origin: Int = 0) -> Band { Band { from, step, origin } }
+
+fn stretch(from: Int, through: Int) -> Stretch { Stretch { from, through } }
+
+// Allows 0, 10, 15, 22, 40, 45, 50, 70, 90, 99, 125, 175, 225 and 500.
+fn dial() -> Scale {
+  Scale(Rules {
+    bands: [band(10, 5), band(50, 20, origin: 50), band(100, 50, origin: 25)],
+    through: 250,
+    extras: [500, 99, 22, 0, 30, 45, 22],
+    forbidden: [stretch(25, 35), stretch(20, 21), stretch(28, 31)],
+  })
+}
+
+test "a boundary belongs to the band that starts there" {
+  expect dial().band_at(10) == band(10, 5)
+  expect dial().band_at(49) == band(10, 5)
+  expect dial().band_at(50) == band(50, 20, origin: 50)
+  expect dial().band_at(250) == band(100, 50, origin: 25)
+}
+
+test "no band governs a number outside the bands, even an extra" {
+  expect dial().band_at(each(least, 0, 9, 251, 500, most)) is none
+}
+
+test "a band still governs its forbidden numbers" { expect dial().band_at(30) == band(10, 5) }
+
+test "the last band has no end unless it's given one" {
+  expect Scale(Rules { bands: [band(0, 5)] }).band_at(most) == band(0, 5)
+}
+
+test "mistaken rules are refused, with the place of the mistake" {
+  expect Scale(Rules { bands: [band(0, 1), band(9, each(0, -1))] }) fails :step_not_positive(1)
+  expect Scale(Rules { bands: [band(5, 1), band(each(4, 5), 2)] }) fails :band_out_of_order(1)
+  expect Scale(Rules { bands: [band(0, 1), band(9, 2)], through: 8 }) fails :band_past_end(1)
+  expect Scale(Rules {
+    bands: [],
+    forbidden: [stretch(1, 1), stretch(3, 2)],
+  }) fails :stretch_reversed(1)
+}
+
+test "a problem says what to mend" {
+  expect "{Problem.step_not_positive(0)}" == "bands[0] needs a step of at least 1"
+  expect "{Problem.band_out_of_order(1)}" == "bands[1] has to start above the band before it"
+  expect "{Problem.band_past_end(2)}" == "bands[2] starts above `through`, where the bands end"
+  expect "{Problem.stretch_reversed(3)}" == "forbidden[3] ends before it starts"
+}
