@@ -73,6 +73,20 @@ pub spec fn Rules.are_valid(self) -> Bool {
     and (every stretch in @forbidden { stretch.from <= stretch.through })
 }
 
+pub spec fn Rules.allow(self, number: Int) -> Bool {
+  (@has_step_at(number) or @extras.has(number)) and not @forbid(number)
+}
+
+pub spec fn Rules.forbid(self, number: Int) -> Bool {
+  any stretch in @forbidden { stretch.from <= number <= stretch.through }
+}
+
+pub spec fn Rules.has_step_at(self, number: Int) -> Bool {
+  any i, band in @bands {
+    @governs(i, number) and band.step >= 1 and (number - band.origin) % band.step == 0
+  }
+}
+
 pub spec fn Rules.governs(self, index: Int, number: Int) -> Bool {
   0 <= index < @bands.size
     and @bands[index].from <= number <= @through

@@ -7,22 +7,26 @@ pub module
 
 must not panic
 
+import ./layout { lay_out }
 import ./rules
+import ./runs { Runs }
 
 pub type Band = rules.Band
 pub type Stretch = rules.Stretch
 pub type Rules = rules.Rules
 pub type Problem = rules.Problem
 
-pub type Scale { pub readonly rules: Rules }
+pub type Scale { pub readonly rules: Rules, values: Runs }
   claim @rules.are_valid()
+  claim every number: Int { @values.holds(number) == @rules.allow(number) }
 
 pub fn Scale.new(take rules: Rules) -> Scale fails Problem {
   claim succeeds == (old rules).are_valid()
   claim if succeeds { result.rules == old rules }
 
   rules.validate()
-  Scale { rules }
+  values = lay_out(rules)
+  Scale { rules, values }
 }
 
 // Returns the band that governs a number, whether or not the number is allowed. Returns none below
@@ -37,4 +41,10 @@ pub fn Scale.band_at(self, number: Int) -> Band? {
   }
 
   @rules.bands[try @rules.band_index(number)]
+}
+
+pub fn Scale.allows(self, number: Int) -> Bool {
+  claim result == @rules.allow(number)
+
+  @values.has(number)
 }

@@ -48,3 +48,15 @@ test "a problem says what to mend" {
   expect "{Problem.band_past_end(2)}" == "bands[2] starts above `through`, where the bands end"
   expect "{Problem.stretch_reversed(3)}" == "forbidden[3] ends before it starts"
 }
+
+const dial_values: List<Int> = [0, 10, 15, 22, 40, 45, 50, 70, 90, 99, 125, 175, 225, 500]
+
+test "a scale allows its steps and extras, less what's forbidden" {
+  scale = dial()
+  expect List.filled_by(700, i => i - 100).filter(n => scale.allows(n)) == dial_values
+}
+
+test "a scale can be made of extras alone" {
+  scale = Scale(Rules { bands: [], extras: [most, least] })
+  expect scale.allows(least) and scale.allows(most) and not scale.allows(0)
+}

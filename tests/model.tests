@@ -1,0 +1,66 @@
+// Compares the package with a model that tries every number in a small window. The window lies
+// around 0 or at either end of the Ints, where arithmetic would overflow.
+import step_bands { Band, Rules, Scale, Stretch }
+
+const width = 40
+
+type Offset = Int where 0 <= it < width
+type Step = Int where 1 <= it <= 12
+
+table Place | start: Int {
+  bottom    | Int.min_value()
+  middle    | -20
+  top       | Int.max_value() - (width - 1)
+}
+
+data BandSketch { from: Offset, step: Step, origin: Int }
+
+// Valid rules that allow nothing outside the window.
+data Sketch {
+  place: Place,
+  bands: List<BandSketch>,
+  past_last_band: Offset,
+  extras: List<Offset>,
+  forbidden: List<(Offset, Step)>,
+}
+
+fn Sketch.window(self) -> List<Int> { List.filled_by(width, offset => @place.start + offset) }
+
+fn Sketch.rules(self) -> Rules {
+  start = @place.start
+  var bands = @bands.sorted_by(band => band.from)
+  bands.dedup_by(band => band.from)
+  last_from = bands.last()?.from else 0
+  Rules {
+    bands: bands.map(band => Band {
+      from: start + band.from,
+      step: band.step,
+      origin: band.origin,
+    }),
+    through: start + min(last_from + @past_last_band, width - 1),
+    extras: @extras.map(offset => start + offset),
+    forbidden: @forbidden.map(((from, size)) => {
+      Stretch { from: start + from, through: start + min(from + size - 1, width - 1) }
+    }),
+  }
+}
+
+fn governing_band(rules: Rules, number: Int) -> Band? {
+  if number > rules.through { none } else { rules.bands.last_where(band => band.from <= number) }
+}
+
+fn is_allowed(rules: Rules, number: Int) -> Bool {
+  if rules.forbidden.any(stretch => stretch.from <= number <= stretch.through) { return false }
+  if rules.extras.has(number) { return true }
+  band = governing_band(rules, number) else return false
+  number.floor_mod(band.step) == band.origin.floor_mod(band.step)
+}
+
+test "bands and allowed values match the model" (sketch: Sketch, anywhere: Int) {
+  rules = sketch.rules()
+  scale = Scale(rules)
+  for number in sketch.window() + [anywhere] {
+    expect scale.band_at(number) == governing_band(rules, number)
+    expect scale.allows(number) == is_allowed(rules, number)
+  }
+}
