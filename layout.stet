@@ -85,7 +85,7 @@ fn Piece.before(self, number: Int) -> Piece {
 
 fn Piece.run(self, from: Int) -> Run? {
   claim every number: Int {
-    (result is some(run) and run.has(number))
+    (result is some(run) and run.holds(number))
       == (from <= number <= @through and @pattern.has(number))
   }
 

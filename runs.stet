@@ -1,5 +1,10 @@
 // A set of numbers that's stored as evenly spaced runs, so that its size doesn't affect its cost.
 
+part proofs/runs
+
+// A set can have all 2^64 Ints, so its size may not fit in one.
+pub type Count = i128 where 0 <= it <= 0x1_0000_0000_0000_0000
+
 // The numbers first, first + step, and so on up to last.
 internal data Run { first: Int, last: Int, step: Int }
   where step >= 1 and first <= last and (i128(last) - first) % step == 0
@@ -10,7 +15,7 @@ internal fn Run.within(from: Int, through: Int, step: Int, origin: Int) -> Run? 
   proved require step >= 1
   claim if result is some(run) { from <= run.first and run.last <= through }
   claim every number: Int {
-    (result is some(run) and run.has(number))
+    (result is some(run) and run.holds(number))
       == (from <= number <= through and (number - origin) % step == 0)
   }
 
@@ -40,19 +45,29 @@ internal fn Run.within(from: Int, through: Int, step: Int, origin: Int) -> Run? 
   Run { first: Int(first), last: Int(last), step }
 }
 
-internal fn Run.has(self, number: Int) -> Bool {
+fn Run.has(self, number: Int) -> Bool {
+  claim result == @holds(number)
+
   @first <= number <= @last and (i128(number) - @first) % @step == 0
 }
 
-internal type Runs { runs: List<Run> }
-  claim every j in 0..@runs.size {
-    every i in 0..j { @runs[i].last < @runs[j].first }
-  }
+fn Run.count_through(self, number: Int) -> Count {
+  claim result == @rank(number)
+
+  if number < @first { 0 } else { (i128(min(number, @last)) - @first) / @step + 1 }
+}
+
+// totals[i] is how many numbers there are in the runs before runs[i].
+internal type Runs { runs: List<Run>, totals: List<Count>, internal readonly size: Count }
+  claim @totals.size == @runs.size and every i, total in @totals { total == size_of(@runs[..i]) }
+  claim @size == size_of(@runs)
+  claim if @runs.last() is some(top) { @size <= top.last - Int.min_value() + 1 }
+  claim are_apart(@runs)
 
 internal fn Runs.new() -> Runs {
   claim every number: Int { not result.holds(number) }
 
-  Runs { runs: [] }
+  Runs { runs: [], totals: [], size: 0 }
 }
 
 // Adds a run that's above all the others.
@@ -62,11 +77,13 @@ internal fn Runs.push(edit self, run: Run) {
   }
 
   claim every number: Int {
-    @holds(number) == ((old self).holds(number) or run.has(number))
+    @holds(number) == ((old self).holds(number) or run.holds(number))
   }
 
   prove every earlier in @runs { @holds(earlier.last) }
   @runs.push(run)
+  @totals.push(@size)
+  @size += run.count_through(run.last)
 }
 
 internal fn Runs.has(self, number: Int) -> Bool {
@@ -76,13 +93,53 @@ internal fn Runs.has(self, number: Int) -> Bool {
   started > 0 and @runs[started - 1].has(number)
 }
 
-internal spec fn Runs.holds(self, number: Int) -> Bool {
-  any run in @runs { run.has(number) }
+// Returns how many of the set's numbers are at or below this one.
+internal fn Runs.count_through(self, number: Int) -> Count {
+  claim result == @rank(number)
+
+  started = @runs.partition_point(run => run.first <= number)
+  proof rank_at(@runs, started, number)
+  if started == 0 {
+    0
+  } else {
+    @totals[started - 1] + @runs[started - 1].count_through(number)
+  }
 }
 
-// Any point of a grid can serve as its origin, and no other point is less than a step away.
-proof fn grid_points(point: Int, number: Int, origin: Int, step: Int) {
-  require step >= 1, (point - origin) % step == 0
-  claim ((number - point) % step == 0) == ((number - origin) % step == 0)
-  claim if (number - origin) % step == 0 { number == point or (number - point).abs() >= step }
+internal fn Runs.count_below(self, number: Int) -> Count {
+  claim result == @rank(number - 1)
+
+  if number == Int.min_value() { 0 } else { @count_through(number - 1) }
+}
+
+// Returns how many of the set's numbers are in from..=through.
+internal fn Runs.count(self, from: Int, through: Int) -> Count {
+  claim result == range_list(from, through + 1).count(number => @holds(number))
+
+  if from > through { return 0 }
+  proof ranks_count(self, from - 1, through)
+  @count_through(through) - @count_below(from)
+}
+
+// A number's rank is how many of the set's numbers are at or below it.
+internal spec fn Runs.rank(self, number: Int) -> Int { @runs.sum(run => run.rank(number)) }
+
+spec fn Run.rank(self, number: Int) -> Int {
+  if number < @first { 0 } else { (min(number, @last) - @first) / @step + 1 }
+}
+
+spec fn size_of(runs: [Run]) -> Int { runs.sum(run => run.rank(run.last)) }
+
+internal spec fn Runs.holds(self, number: Int) -> Bool {
+  any run in @runs { run.holds(number) }
+}
+
+internal spec fn Run.holds(self, number: Int) -> Bool {
+  @first <= number <= @last and (number - @first) % @step == 0
+}
+
+spec fn are_apart(runs: [Run]) -> Bool {
+  every j in 0..runs.size {
+    every i in 0..j { runs[i].last < runs[j].first }
+  }
 }

@@ -15,6 +15,7 @@ pub type Band = rules.Band
 pub type Stretch = rules.Stretch
 pub type Rules = rules.Rules
 pub type Problem = rules.Problem
+pub type Count = runs.Count
 
 pub type Scale { pub readonly rules: Rules, values: Runs }
   claim @rules.are_valid()
@@ -47,4 +48,12 @@ pub fn Scale.allows(self, number: Int) -> Bool {
   claim result == @rules.allow(number)
 
   @values.has(number)
+}
+
+// Returns how many allowed values there are from one number through another, including both.
+// That's 0 if `from` is above `through`.
+pub fn Scale.count(self, from: Int, through: Int) -> Count {
+  claim result == range_list(from, through + 1).count(number => @rules.allow(number))
+
+  @values.count(from, through)
 }

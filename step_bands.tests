@@ -60,3 +60,21 @@ test "a scale can be made of extras alone" {
   scale = Scale(Rules { bands: [], extras: [most, least] })
   expect scale.allows(least) and scale.allows(most) and not scale.allows(0)
 }
+
+fn every_int() -> Scale { Scale(Rules { bands: [band(least, 1)] }) }
+
+test "a count crosses boundaries, and includes both of its ends" {
+  expect dial().count(45, 125) == 6
+  expect dial().count(46, 124) == 4
+  expect dial().count(22, 22) == 1
+  expect dial().count(23, 39) == 0
+  expect dial().count(least, most) == dial_values.size
+}
+
+test "a count from a higher number to a lower one is 0" { expect dial().count(125, 45) == 0 }
+
+test "a count is exact even if it doesn't fit in an Int" {
+  expect every_int().count(least, most) == 18_446_744_073_709_551_616
+  evens = Scale(Rules { bands: [band(least, 2)], extras: [1], forbidden: [stretch(2, 6)] })
+  expect evens.count(least, most) == 9_223_372_036_854_775_806
+}

@@ -64,3 +64,19 @@ test "bands and allowed values match the model" (sketch: Sketch, anywhere: Int) 
     expect scale.allows(number) == is_allowed(rules, number)
   }
 }
+
+fn Sketch.values(self) -> List<Int> {
+  rules = @rules()
+  @window().filter(number => is_allowed(rules, number))
+}
+
+test "counts match the model" (sketch: Sketch, anywhere: Int) {
+  scale = Scale(sketch.rules())
+  values = sketch.values()
+  numbers = sketch.window() + [anywhere]
+  for from in numbers {
+    for through in numbers {
+      expect scale.count(from, through) == values.count(value => from <= value <= through)
+    }
+  }
+}

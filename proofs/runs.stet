@@ -1,0 +1,48 @@
+part of runs
+
+// Any point of a grid can serve as its origin, and no other point is less than a step away.
+proof fn grid_points(point: Int, number: Int, origin: Int, step: Int) {
+  require step >= 1, (point - origin) % step == 0
+  claim ((number - point) % step == 0) == ((number - origin) % step == 0)
+  claim if (number - origin) % step == 0 { number == point or (number - point).abs() >= step }
+}
+
+// The runs that have started, all but the last of them, count in full. The others add nothing.
+proof fn rank_at(runs: [Run], started: Int, number: Int) {
+  require are_apart(runs), 0 <= started <= runs.size
+  require every i, run in runs { (run.first <= number) == (i < started) }
+  claim runs.sum(run => run.rank(number))
+    == if started == 0 {
+      0
+    } else {
+      size_of(runs[..started - 1]) + runs[started - 1].rank(number)
+    }
+}
+
+proof fn run_rank_grows(run: Run, number: Int) {
+  claim run.rank(number) == run.rank(number - 1) + Int(run.holds(number))
+}
+
+proof fn rank_grows(runs: [Run], number: Int) {
+  require are_apart(runs)
+  claim runs.sum(run => run.rank(number))
+    == runs.sum(run => run.rank(number - 1)) + Int(any run in runs { run.holds(number) })
+
+  if runs.last() is some(top) {
+    rank_grows(runs[..runs.size - 1], number)
+    run_rank_grows(top, number)
+  }
+}
+
+// The difference between two ranks is what you'd get by trying each number in between.
+proof fn ranks_count(set: Runs, low: Int, high: Int) {
+  require low <= high
+  claim set.rank(high) - set.rank(low)
+    == range_list(low + 1, high + 1).count(number => set.holds(number))
+  decreases high - low
+
+  if low < high {
+    ranks_count(set, low, high - 1)
+    rank_grows(set.runs, high)
+  }
+}
