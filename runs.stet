@@ -57,6 +57,13 @@ fn Run.count_through(self, number: Int) -> Count {
   if number < @first { 0 } else { (i128(min(number, @last)) - @first) / @step + 1 }
 }
 
+fn Run.get(self, index: i128) -> Int {
+  proved require 0 <= index < @rank(@last)
+  claim @holds(result) and @rank(result) == index + 1
+
+  Int(@first + index * @step)
+}
+
 // totals[i] is how many numbers there are in the runs before runs[i].
 internal type Runs { runs: List<Run>, totals: List<Count>, internal readonly size: Count }
   claim @totals.size == @runs.size and every i, total in @totals { total == size_of(@runs[..i]) }
@@ -119,6 +126,47 @@ internal fn Runs.count(self, from: Int, through: Int) -> Count {
   if from > through { return 0 }
   proof ranks_count(self, from - 1, through)
   @count_through(through) - @count_below(from)
+}
+
+// Returns the highest of the set's numbers that's at or below this one.
+internal fn Runs.floor(self, number: Int) -> Int? {
+  claim if result is some(found) { @holds(found) and found <= number }
+  claim every other: Int {
+    if @holds(other) and other <= number { result is some(found) and other <= found }
+  }
+
+  proof ranks_are_ordered(self, number)
+  found = try @get(i128(@count_through(number)) - 1)
+  proof ranks_are_ordered(self, found)
+  found
+}
+
+// Returns the lowest of the set's numbers that's at or above this one.
+internal fn Runs.ceiling(self, number: Int) -> Int? {
+  claim if result is some(found) { @holds(found) and found >= number }
+  claim every other: Int {
+    if @holds(other) and other >= number { result is some(found) and other >= found }
+  }
+
+  proof ranks_are_ordered(self, number - 1)
+  found = try @get(@count_below(number))
+  proof ranks_are_ordered(self, found - 1)
+  proof rank_grows(@runs, found)
+  found
+}
+
+// Returns the number that would be at this index if the set were a sorted list.
+internal fn Runs.get(self, index: i128) -> Int? {
+  claim (result is not none) == (0 <= index < @size)
+  claim if result is some(number) { @holds(number) and @rank(number) == index + 1 }
+
+  if index < 0 or index >= @size { return none }
+  at = @totals.partition_point(total => total <= index) - 1
+  run = @runs[at]
+  prove index - @totals[at] < run.rank(run.last)
+  number = run.get(index - @totals[at])
+  proof rank_at(@runs, at + 1, number)
+  number
 }
 
 // A number's rank is how many of the set's numbers are at or below it.

@@ -78,3 +78,36 @@ test "a count is exact even if it doesn't fit in an Int" {
   evens = Scale(Rules { bands: [band(least, 2)], extras: [1], forbidden: [stretch(2, 6)] })
   expect evens.count(least, most) == 9_223_372_036_854_775_806
 }
+
+test "snapping crosses boundaries and forbidden stretches" {
+  expect dial().snap(124, :down) == 99
+  expect dial().snap(46, :up) == 50
+  expect dial().snap(23, :up) == 40
+  expect dial().snap(39, :down) == 22
+  expect dial().snap(30, :nearest_or_up) == 22
+  expect dial().snap(32, :nearest_or_down) == 40
+}
+
+test "halfway between two values, the direction settles the tie" {
+  expect dial().snap(31, :nearest_or_down) == 22
+  expect dial().snap(31, :nearest_or_up) == 40
+}
+
+test "past an end, snapping can only come back" {
+  expect dial().snap(-1, :down) is none
+  expect dial().snap(501, :up) is none
+  expect dial().snap(least, each(:up, :nearest_or_down, :nearest_or_up)) == 0
+  expect dial().snap(most, each(:down, :nearest_or_down, :nearest_or_up)) == 500
+}
+
+test "the nearest value can be further away than an Int can count" {
+  scale = Scale(Rules { bands: [], extras: [least, most] })
+  expect scale.snap(-1, :nearest_or_up) == least
+  expect scale.snap(0, :nearest_or_down) == most
+}
+
+test "a scale that allows nothing has nowhere to snap to" {
+  scale = Scale(Rules { bands: [band(0, 1)], forbidden: [stretch(least, most)] })
+  expect scale.snap(5, each(Direction.all)) is none
+  expect scale.count(least, most) == 0
+}

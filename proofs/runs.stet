@@ -46,3 +46,44 @@ proof fn ranks_count(set: Runs, low: Int, high: Int) {
     rank_grows(set.runs, high)
   }
 }
+
+// Ranks rise with the numbers, and rise strictly at each number that the set has.
+proof fn ranks_are_ordered(set: Runs, number: Int) {
+  claim 0 <= set.rank(number) <= set.size
+  claim every other: Int {
+    if other <= number { set.rank(other) <= set.rank(number) }
+  }
+
+  claim every other: Int {
+    if set.holds(other) { set.rank(other) >= 1 }
+  }
+
+  claim every other: Int {
+    if other > number and set.holds(other) { set.rank(other) > set.rank(number) }
+  }
+
+  rank_is_within_size(set.runs, number)
+  prove every other: Int {
+    if other <= number { set.rank(other) <= set.rank(number) }
+  } by {
+    ranks_count(set, other, number)
+  }
+
+  prove every other: Int {
+    if set.holds(other) { set.rank(other) >= 1 }
+  } by {
+    rank_grows(set.runs, other)
+    rank_is_within_size(set.runs, other - 1)
+  }
+
+  prove every other: Int {
+    if other > number and set.holds(other) { set.rank(other) > set.rank(number) }
+  } by {
+    rank_grows(set.runs, other)
+    ranks_count(set, number, other - 1)
+  }
+}
+
+proof fn rank_is_within_size(runs: [Run], number: Int) {
+  claim 0 <= runs.sum(run => run.rank(number)) <= size_of(runs)
+}

@@ -1,6 +1,6 @@
 // Compares the package with a model that tries every number in a small window. The window lies
 // around 0 or at either end of the Ints, where arithmetic would overflow.
-import step_bands { Band, Rules, Scale, Stretch }
+import step_bands { Band, Direction, Rules, Scale, Stretch }
 
 const width = 40
 
@@ -77,6 +77,25 @@ test "counts match the model" (sketch: Sketch, anywhere: Int) {
   for from in numbers {
     for through in numbers {
       expect scale.count(from, through) == values.count(value => from <= value <= through)
+    }
+  }
+}
+
+fn snapped(values: [Int], number: Int, direction: Direction) -> Int? {
+  match direction {
+    :down => values.last_where(value => value <= number)
+    :up => values.first_where(value => value >= number)
+    :nearest_or_down => values.min_by(value => ((i128(value) - number).abs(), i128(value)))
+    :nearest_or_up => values.min_by(value => ((i128(value) - number).abs(), -i128(value)))
+  }
+}
+
+test "snapping matches the model" (sketch: Sketch, anywhere: Int) {
+  scale = Scale(sketch.rules())
+  values = sketch.values()
+  for number in sketch.window() + [anywhere] {
+    for direction in Direction.all {
+      expect scale.snap(number, direction) == snapped(values, number, direction)
     }
   }
 }
