@@ -21,3 +21,29 @@ pub proof fn snapping_avoids_what_is_forbidden(scale: Scale, number: Int, direct
     every stretch in scale.rules.forbidden { value < stretch.from or value > stretch.through }
   }
 }
+
+// With a negative count, this also covers stepping down and then up.
+pub proof fn stepping_back_returns(scale: Scale, start: Int, steps: Int) {
+  require scale.allows(start), steps > Int.min_value()
+
+  claim match scale.step(start, steps) {
+    :arrived(value) => scale.step(value, -steps) == :arrived(start)
+    :stopped_at_end(end) => scale.step(end.value, -end.steps_taken) == :arrived(start)
+  }
+
+  scale.ranks_count_steps(start)
+  match scale.step(start, steps) {
+    :arrived(value) => scale.ranks_count_steps(value)
+    :stopped_at_end(end) => scale.ranks_count_steps(end.value)
+  }
+}
+
+// The harm that mustn't happen: a bid that was raised is no higher, or one that was lowered no
+// lower.
+pub proof fn stepping_goes_the_way_that_was_asked(scale: Scale, start: Int, steps: Int) {
+  require scale.allows(start)
+
+  claim if scale.step(start, steps) is :arrived(value) {
+    (value > start) == (steps > 0) and (value < start) == (steps < 0)
+  }
+}

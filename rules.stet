@@ -77,6 +77,12 @@ pub spec fn Rules.allow(self, number: Int) -> Bool {
   (@has_step_at(number) or @extras.has(number)) and not @forbid(number)
 }
 
+// How many steps lead from one allowed value to another, which is negative on the way down.
+pub spec fn Rules.steps_between(self, start: Int, end: Int) -> Int {
+  passed = range_list(min(start, end) + 1, max(start, end) + 1).count(number => @allow(number))
+  if start <= end { passed } else { -passed }
+}
+
 pub spec fn Rules.forbid(self, number: Int) -> Bool {
   any stretch in @forbidden { stretch.from <= number <= stretch.through }
 }

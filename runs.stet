@@ -57,7 +57,7 @@ fn Run.count_through(self, number: Int) -> Count {
   if number < @first { 0 } else { (i128(min(number, @last)) - @first) / @step + 1 }
 }
 
-fn Run.get(self, index: i128) -> Int {
+fn Run.at(self, index: i128) -> Int {
   proved require 0 <= index < @rank(@last)
   claim @holds(result) and @rank(result) == index + 1
 
@@ -124,7 +124,7 @@ internal fn Runs.count(self, from: Int, through: Int) -> Count {
   claim result == range_list(from, through + 1).count(number => @holds(number))
 
   if from > through { return 0 }
-  proof ranks_count(self, from - 1, through)
+  proof @ranks_count(from - 1, through)
   @count_through(through) - @count_below(from)
 }
 
@@ -135,9 +135,11 @@ internal fn Runs.floor(self, number: Int) -> Int? {
     if @holds(other) and other <= number { result is some(found) and other <= found }
   }
 
-  proof ranks_are_ordered(self, number)
-  found = try @get(i128(@count_through(number)) - 1)
-  proof ranks_are_ordered(self, found)
+  proof @ranks_are_ordered(number)
+  count = @count_through(number)
+  if count == 0 { return none }
+  found = @at(count - 1)
+  proof @ranks_are_ordered(found)
   found
 }
 
@@ -148,24 +150,25 @@ internal fn Runs.ceiling(self, number: Int) -> Int? {
     if @holds(other) and other >= number { result is some(found) and other >= found }
   }
 
-  proof ranks_are_ordered(self, number - 1)
-  found = try @get(@count_below(number))
-  proof ranks_are_ordered(self, found - 1)
-  proof rank_grows(@runs, found)
+  proof @ranks_are_ordered(number - 1)
+  count = @count_below(number)
+  if count == @size { return none }
+  found = @at(count)
+  proof @ranks_are_ordered(found - 1)
+  proof @rank_grows(found)
   found
 }
 
 // Returns the number that would be at this index if the set were a sorted list.
-internal fn Runs.get(self, index: i128) -> Int? {
-  claim (result is not none) == (0 <= index < @size)
-  claim if result is some(number) { @holds(number) and @rank(number) == index + 1 }
+internal fn Runs.at(self, index: i128) -> Int {
+  proved require 0 <= index < @size
+  claim @holds(result) and @rank(result) == index + 1
 
-  if index < 0 or index >= @size { return none }
-  at = @totals.partition_point(total => total <= index) - 1
-  run = @runs[at]
-  prove index - @totals[at] < run.rank(run.last)
-  number = run.get(index - @totals[at])
-  proof rank_at(@runs, at + 1, number)
+  i = @totals.partition_point(total => total <= index) - 1
+  run = @runs[i]
+  prove index - @totals[i] < run.rank(run.last)
+  number = run.at(index - @totals[i])
+  proof rank_at(@runs, i + 1, number)
   number
 }
 

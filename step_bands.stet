@@ -7,6 +7,8 @@ pub module
 
 must not panic
 
+part proofs/step_bands
+
 import ./layout { lay_out }
 import ./rules
 import ./runs { Runs }
@@ -19,6 +21,18 @@ pub type Count = runs.Count
 
 // Which way to snap. The last two go to the nearest value, and differ only halfway between two.
 pub type Direction = down | up | nearest_or_down | nearest_or_up
+
+// How a move ended. One that lands exactly on the highest or lowest value has arrived.
+pub type Move = arrived(Int) | stopped_at_end(End)
+
+// The highest or lowest value, and the steps that led to it, which are negative on the way down.
+pub data End { value: Int, steps_taken: Int }
+
+pub data NotAllowed { number: Int }
+
+pub NotAllowed is Shown {
+  fn text(self) -> Text { "can't step from {@number}, which isn't an allowed value" }
+}
 
 pub type Scale { pub readonly rules: Rules, values: Runs }
   claim @rules.are_valid()
@@ -77,6 +91,44 @@ fn Scale.nearest(self, number: Int, tie_goes_up: Bool) -> Int? {
   fall = i128(number) - below
   rise = i128(above) - number
   if rise < fall or (rise == fall and tie_goes_up) { above } else { below }
+}
+
+// Moves up from an allowed value by some number of steps, or down if that's negative. A step goes
+// to the next allowed value, wherever that is. Any other start is refused, since no move could lead
+// back to it, so snap it first.
+pub fn Scale.step(self, start: Int, steps: Int) -> Move fails NotAllowed {
+  claim succeeds == @rules.allow(start)
+  claim if succeeds and result is :arrived(value) {
+    @rules.allow(value) and @rules.steps_between(start, value) == steps
+  }
+
+  claim if succeeds and result is :stopped_at_end(end) {
+    @rules.allow(end.value) and @rules.steps_between(start, end.value) == end.steps_taken
+  }
+
+  // It only stops where there's nothing further to step to.
+  claim if succeeds and result is :stopped_at_end(end) {
+    if steps > 0 {
+      0 <= end.steps_taken < steps and every other: Int {
+        if @rules.allow(other) { other <= end.value }
+      }
+    } else {
+      steps < end.steps_taken <= 0 and every other: Int {
+        if @rules.allow(other) { other >= end.value }
+      }
+    }
+  }
+
+  if not @allows(start) { fail NotAllowed { number: start } }
+  proof @ranks_count_steps(start)
+  index = i128(@values.count_below(start))
+
+  // The clamp is the stop at an end, which is reported below.
+  reached = (index + steps).clamp(0, @values.size - 1)
+  value = @values.at(reached)
+  proof @ranks_count_steps(value)
+  steps_taken = Int(reached - index)
+  if steps_taken == steps { :arrived(value) } else { :stopped_at_end(End { value, steps_taken }) }
 }
 
 // Returns how many allowed values there are from one number through another, including both.

@@ -111,3 +111,34 @@ test "a scale that allows nothing has nowhere to snap to" {
   expect scale.snap(5, each(Direction.all)) is none
   expect scale.count(least, most) == 0
 }
+
+test "a step goes to the next allowed value, across boundaries and forbidden stretches" {
+  expect dial().step(22, 1) == :arrived(40)
+  expect dial().step(45, 5) == :arrived(125)
+  expect dial().step(125, -5) == :arrived(45)
+  expect dial().step(70, 0) == :arrived(70)
+}
+
+test "a move that lands exactly on an end has arrived" {
+  expect dial().step(175, 2) == :arrived(500)
+  expect dial().step(15, -2) == :arrived(0)
+}
+
+test "a move that an end cuts short says where it stopped, and how far it got" {
+  expect dial().step(175, each(3, most)) == :stopped_at_end(End { value: 500, steps_taken: 2 })
+  expect dial().step(15, each(-3, least)) == :stopped_at_end(End { value: 0, steps_taken: -2 })
+  expect dial().step(500, 1) == :stopped_at_end(End { value: 500, steps_taken: 0 })
+}
+
+test "a move can't start from a number that isn't allowed" {
+  expect dial().step(30, each(-1, 0, 1)) fails NotAllowed { number: 30 }
+  expect "{NotAllowed { number: 30 }}" == "can't step from 30, which isn't an allowed value"
+}
+
+test "the longest moves don't overflow" {
+  expect every_int().step(least, most) == :arrived(-1)
+  expect every_int().step(most, least) == :arrived(-1)
+  expect every_int().step(1, most) == :stopped_at_end(End { value: most, steps_taken: most - 1 })
+  expect every_int().step(-1, least)
+    == :stopped_at_end(End { value: least, steps_taken: least + 1 })
+}

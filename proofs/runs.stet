@@ -23,64 +23,69 @@ proof fn run_rank_grows(run: Run, number: Int) {
   claim run.rank(number) == run.rank(number - 1) + Int(run.holds(number))
 }
 
-proof fn rank_grows(runs: [Run], number: Int) {
+proof fn sum_of_ranks_grows(runs: [Run], number: Int) {
   require are_apart(runs)
   claim runs.sum(run => run.rank(number))
     == runs.sum(run => run.rank(number - 1)) + Int(any run in runs { run.holds(number) })
 
   if runs.last() is some(top) {
-    rank_grows(runs[..runs.size - 1], number)
+    sum_of_ranks_grows(runs[..runs.size - 1], number)
     run_rank_grows(top, number)
   }
 }
 
+internal proof fn Runs.rank_grows(self, number: Int) {
+  claim @rank(number) == @rank(number - 1) + Int(@holds(number))
+
+  sum_of_ranks_grows(@runs, number)
+}
+
 // The difference between two ranks is what you'd get by trying each number in between.
-proof fn ranks_count(set: Runs, low: Int, high: Int) {
+internal proof fn Runs.ranks_count(self, low: Int, high: Int) {
   require low <= high
-  claim set.rank(high) - set.rank(low)
-    == range_list(low + 1, high + 1).count(number => set.holds(number))
+  claim @rank(high) - @rank(low) == range_list(low + 1, high + 1).count(number => @holds(number))
   decreases high - low
 
   if low < high {
-    ranks_count(set, low, high - 1)
-    rank_grows(set.runs, high)
+    @ranks_count(low, high - 1)
+    @rank_grows(high)
   }
 }
 
 // Ranks rise with the numbers, and rise strictly at each number that the set has.
-proof fn ranks_are_ordered(set: Runs, number: Int) {
-  claim 0 <= set.rank(number) <= set.size
+internal proof fn Runs.ranks_are_ordered(self, number: Int) {
+  claim 0 <= @rank(number) <= @size
   claim every other: Int {
-    if other <= number { set.rank(other) <= set.rank(number) }
-  }
-
-  claim every other: Int {
-    if set.holds(other) { set.rank(other) >= 1 }
+    if other <= number { @rank(other) <= @rank(number) }
   }
 
   claim every other: Int {
-    if other > number and set.holds(other) { set.rank(other) > set.rank(number) }
+    if @holds(other) { @rank(other) >= 1 }
   }
 
-  rank_is_within_size(set.runs, number)
-  prove every other: Int {
-    if other <= number { set.rank(other) <= set.rank(number) }
-  } by {
-    ranks_count(set, other, number)
+  claim every other: Int {
+    if other > number and @holds(other) { @rank(other) > @rank(number) }
   }
 
+  rank_is_within_size(@runs, number)
   prove every other: Int {
-    if set.holds(other) { set.rank(other) >= 1 }
+    if other <= number { @rank(other) <= @rank(number) }
   } by {
-    rank_grows(set.runs, other)
-    rank_is_within_size(set.runs, other - 1)
+    @ranks_count(other, number)
   }
 
   prove every other: Int {
-    if other > number and set.holds(other) { set.rank(other) > set.rank(number) }
+    if @holds(other) { @rank(other) >= 1 }
   } by {
-    rank_grows(set.runs, other)
-    ranks_count(set, number, other - 1)
+    @rank_grows(other)
+    rank_is_within_size(@runs, other - 1)
+  }
+
+  prove every other: Int {
+    if other > number and @holds(other) { @rank(other) > @rank(number) }
+  } by {
+    @rank_grows(other)
+    @ranks_count(number, other - 1)
   }
 }
 

@@ -1,6 +1,6 @@
 // Compares the package with a model that tries every number in a small window. The window lies
 // around 0 or at either end of the Ints, where arithmetic would overflow.
-import step_bands { Band, Direction, Rules, Scale, Stretch }
+import step_bands { Band, Direction, End, Move, NotAllowed, Rules, Scale, Stretch }
 
 const width = 40
 
@@ -96,6 +96,37 @@ test "snapping matches the model" (sketch: Sketch, anywhere: Int) {
   for number in sketch.window() + [anywhere] {
     for direction in Direction.all {
       expect scale.snap(number, direction) == snapped(values, number, direction)
+    }
+  }
+}
+
+// Takes one step at a time.
+fn walked(values: [Int], start: Int, steps: Int) -> Move {
+  var value = start, steps_taken = 0
+  while steps_taken != steps {
+    next = if steps > 0 {
+      values.first_where(v => v > value)
+    } else {
+      values.last_where(v => v < value)
+    }
+
+    value = next else return :stopped_at_end(End { value, steps_taken })
+    steps_taken += steps.sign()
+  }
+
+  :arrived(value)
+}
+
+test "moves match the model" (sketch: Sketch, any_steps: Int) {
+  scale = Scale(sketch.rules())
+  values = sketch.values()
+  for start in sketch.window() {
+    for steps in [-9, -2, -1, 0, 1, 2, 9, any_steps] {
+      if values.has(start) {
+        expect scale.step(start, steps) == walked(values, start, steps)
+      } else {
+        expect scale.step(start, steps) fails NotAllowed { number: start }
+      }
     }
   }
 }
