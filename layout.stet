@@ -22,15 +22,16 @@ internal fn lay_out(rules: Rules) -> Runs {
       runs.holds(number) == (number < from and rules.allow(number))
     }
 
-    invariant passed <= forbidden.size and every i in 0..passed { forbidden[i].through < from }
     decreases Int.max_value() - from
 
+    // Skip the stretches that the sweep has left behind.
     while passed < forbidden.size and forbidden[passed].through < from {
       invariant every i in 0..passed { forbidden[i].through < from }
 
       passed += 1
     }
 
+    // Extras override the bands, and forbidden stretches override both.
     piece = without_forbidden(
       with_extras(band_piece(rules, from), from, extras),
       from,

@@ -29,19 +29,6 @@ internal fn Run.within(from: Int, through: Int, step: Int, origin: Int) -> Run? 
 
   if first > through { return none }
   last = through - (through - first) % step
-  prove (last - first) % step == 0
-  prove every number: Int {
-    ((number - first) % step == 0) == ((number - origin) % step == 0)
-  } by {
-    grid_points(first, number, origin, step)
-  }
-
-  prove every number: Int {
-    if number <= through and (number - first) % step == 0 { number <= last }
-  } by {
-    grid_points(last, number, first, step)
-  }
-
   Run { first: Int(first), last: Int(last), step }
 }
 
@@ -153,10 +140,7 @@ internal fn Runs.ceiling(self, number: Int) -> Int? {
   proof @ranks_are_ordered(number - 1)
   count = @count_below(number)
   if count == @size { return none }
-  found = @at(count)
-  proof @ranks_are_ordered(found - 1)
-  proof @rank_grows(found)
-  found
+  @at(count)
 }
 
 // Returns the number that would be at this index if the set were a sorted list.

@@ -75,16 +75,8 @@ internal proof fn Runs.ranks_are_ordered(self, number: Int) {
   }
 
   prove every other: Int {
-    if @holds(other) { @rank(other) >= 1 }
-  } by {
-    @rank_grows(other)
-    rank_is_within_size(@runs, other - 1)
-  }
-
-  prove every other: Int {
     if other > number and @holds(other) { @rank(other) > @rank(number) }
   } by {
-    @rank_grows(other)
     @ranks_count(number, other - 1)
   }
 }
