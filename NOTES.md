@@ -14,3 +14,7 @@
 5. Stepping up and then down by the same count brings me back, unless I was told of an end.
 6. A count is exact, however far apart the two numbers are, and takes no longer when they're far apart.
 7. No number, however large or small, makes the package overflow or crash.
+
+## Other rules
+- A scale may have no bands, or allow nothing at all. On one that allows nothing, every snap is none and every count is 0.
+- If the rules have several mistakes, the one that's reported is in the first faulty band, or else in the first faulty stretch.
