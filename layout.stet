@@ -27,6 +27,7 @@ internal fn lay_out(rules: Rules) -> Runs {
     // Skip the stretches that the sweep has left behind.
     while passed < forbidden.size and forbidden[passed].through < from {
       invariant every i in 0..passed { forbidden[i].through < from }
+      decreases forbidden.size - passed
 
       passed += 1
     }
