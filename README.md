@@ -54,11 +54,11 @@ With n bands, extras and stretches in all, building takes about n log n steps, a
 
 ## What's proved
 These hold for every scale and every Int.
-- Rules are refused exactly when they have one of the mistakes above.
+- Rules are refused exactly when they have one of the mistakes above. The `Problem` names a mistake that's really there, in the first faulty band, or else in the first faulty stretch.
 - `band_at` finds the governing band, and `allows` accepts exactly the values that the rules describe.
 - Snapping returns the closest allowed value in its direction, and none only if there isn't one. It leaves an allowed value unchanged, never reverses the order of two numbers, and never returns a forbidden value.
 - A move from an allowed value takes exactly the steps that were asked for, or else stops at the highest or lowest value and says how many it took. Stepping back by the steps that were taken returns to the start.
 - A count equals what you'd get by trying every number in the range.
 - Nothing overflows or panics, and building a scale always finishes.
 
-Which `Problem` is reported, the wording of failures, and speed are only tested. test/large.stet tries a million each of bands, extras and stretches, and tests/model.tests compares each call with a slow, plain version.
+The wording of failures and speed are only tested. test/large.stet tries a million each of bands, extras and stretches, and tests/model.tests compares each call with a slow, plain version.

@@ -40,6 +40,7 @@ pub Problem is Shown {
 // mistyped number, and carrying on would allow the wrong values.
 internal fn Rules.validate(self) fails Problem {
   claim succeeds == @are_valid()
+  claim if fails Problem(problem) { @have(problem) and @are_valid_before(problem) }
 
   for i, band in @bands {
     if band.step < 1 { fail :step_not_positive(i) }
@@ -66,11 +67,39 @@ internal fn Rules.band_index(self, number: Int) -> Int? {
 // The package's claims are written in terms of these definitions, which the code never calls.
 
 pub spec fn Rules.are_valid(self) -> Bool {
-  (every band in @bands { band.step >= 1 and band.from <= @through })
-    and (every j in 0..@bands.size {
-      every i in 0..j { @bands[i].from < @bands[j].from }
-    })
-    and (every stretch in @forbidden { stretch.from <= stretch.through })
+  @first_bands_are_valid(@bands.size) and @first_stretches_are_valid(@forbidden.size)
+}
+
+pub spec fn Rules.first_bands_are_valid(self, count: Int) -> Bool {
+  every j, band in @bands {
+    if j < count {
+      band.step >= 1 and band.from <= @through and every i in 0..j { @bands[i].from < band.from }
+    }
+  }
+}
+
+pub spec fn Rules.first_stretches_are_valid(self, count: Int) -> Bool {
+  every i, stretch in @forbidden {
+    if i < count { stretch.from <= stretch.through }
+  }
+}
+
+// Whether the rules really have this mistake, in the place that it names.
+pub spec fn Rules.have(self, problem: Problem) -> Bool {
+  match problem {
+    :step_not_positive(i) => 0 <= i < @bands.size and @bands[i].step < 1
+    :band_out_of_order(i) => 1 <= i < @bands.size and @bands[i].from <= @bands[i - 1].from
+    :band_past_end(i) => 0 <= i < @bands.size and @bands[i].from > @through
+    :stretch_reversed(i) => 0 <= i < @forbidden.size and @forbidden[i].through < @forbidden[i].from
+  }
+}
+
+// Whether there's no mistake ahead of the place that a problem names. Bands come before stretches.
+pub spec fn Rules.are_valid_before(self, problem: Problem) -> Bool {
+  match problem {
+    :step_not_positive(i) | :band_out_of_order(i) | :band_past_end(i) => @first_bands_are_valid(i)
+    :stretch_reversed(i) => @first_bands_are_valid(@bands.size) and @first_stretches_are_valid(i)
+  }
 }
 
 pub spec fn Rules.allow(self, number: Int) -> Bool {

@@ -41,6 +41,7 @@ pub type Scale { pub readonly rules: Rules, values: Runs }
 pub fn Scale.new(take rules: Rules) -> Scale fails Problem {
   claim succeeds == (old rules).are_valid()
   claim if succeeds { result.rules == old rules }
+  claim if fails Problem(problem) { rules.have(problem) and rules.are_valid_before(problem) }
   claim terminates
 
   rules.validate()

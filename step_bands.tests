@@ -42,6 +42,32 @@ test "mistaken rules are refused, with the place of the mistake" {
   }) fails :stretch_reversed(1)
 }
 
+test "of several faulty bands, the first is reported, whatever its mistake" {
+  faults: List<(Band, Problem)> = [
+    (band(5, 0), :step_not_positive(1)),
+    (band(0, 1), :band_out_of_order(1)),
+    (band(99, 1), :band_past_end(1)),
+  ]
+
+  (first, problem) = each(faults)
+  (second, _) = each(faults)
+  expect Scale(Rules { bands: [band(0, 1), first, second], through: 9 }) fails problem
+}
+
+test "a faulty band is reported before a faulty stretch, even one with a lower index" {
+  expect Scale(Rules {
+    bands: [band(0, 1), band(9, 0)],
+    forbidden: [stretch(3, 2)],
+  }) fails :step_not_positive(1)
+}
+
+test "of several faulty stretches, the first in the list is reported, and not the lowest" {
+  expect Scale(Rules {
+    bands: [band(0, 1)],
+    forbidden: [stretch(7, 7), stretch(6, 5), stretch(2, 1), stretch(9, 8)],
+  }) fails :stretch_reversed(1)
+}
+
 test "a problem says what to mend" {
   expect "{Problem.step_not_positive(0)}" == "bands[0] needs a step of at least 1"
   expect "{Problem.band_out_of_order(1)}" == "bands[1] has to start above the band before it"
