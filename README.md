@@ -59,6 +59,7 @@ These hold for every scale and every Int.
 - Snapping returns the closest allowed value in its direction, and none only if there isn't one. It leaves an allowed value unchanged, never reverses the order of two numbers, and never returns a forbidden value.
 - A move from an allowed value takes exactly the steps that were asked for, or else stops at the highest or lowest value and says how many it took. Stepping back by the steps that were taken returns to the start.
 - A count equals what you'd get by trying every number in the range.
-- Nothing overflows or panics, and building a scale always finishes.
+- Every call finishes, and nothing overflows or panics.
+- A call on a scale never does more work than four binary searches could, which is 256 loop iterations, however large the scale and however far apart the numbers are.
 
-The wording of failures and speed are only tested. test/large.stet tries a million each of bands, extras and stretches, and tests/model.tests compares each call with a slow, plain version.
+The wording of failures and the speed of building are only tested. test/large.stet tries a million each of bands, extras and stretches, and tests/model.tests compares each call with a slow, plain version.

@@ -1,4 +1,8 @@
 // Laws that compare several calls. This file is only here for its proofs.
+
+// This covers all of the package, including a call that's added without a claim on its cost.
+must terminate
+
 import ./step_bands { Direction, Scale }
 
 pub proof fn snapping_leaves_an_allowed_value(scale: Scale, value: Int, direction: Direction) {

@@ -9,6 +9,7 @@ must not panic
 
 part proofs/step_bands
 
+import cost
 import ./layout { lay_out }
 import ./rules
 import ./runs { Runs }
@@ -34,6 +35,11 @@ pub NotAllowed is Shown {
   fn text(self) -> Text { "can't step from {@number}, which isn't an allowed value" }
 }
 
+// The most steps that a binary search can take, in a list of any size. Each call on a scale claims
+// to take only a few of these, so it finishes. As it never panics either, its other claims hold for
+// every call, and not just for those that return.
+const one_search = 64
+
 pub type Scale { pub readonly rules: Rules, values: Runs }
   claim @rules.are_valid()
   claim every number: Int { @values.holds(number) == @rules.allow(number) }
@@ -43,6 +49,7 @@ pub fn Scale.new(take rules: Rules) -> Scale fails Problem {
   claim if succeeds { result.rules == old rules }
   claim if fails Problem(problem) { rules.have(problem) and rules.are_valid_before(problem) }
   claim terminates
+  claim never panics
 
   rules.validate()
   values = lay_out(rules)
@@ -60,11 +67,16 @@ pub fn Scale.band_at(self, number: Int) -> Band? {
     any i in 0..@rules.bands.size { @rules.governs(i, number) }
   }
 
+  claim cost.steps() <= one_search
+  claim never panics
+
   @rules.bands[try @rules.band_index(number)]
 }
 
 pub fn Scale.allows(self, number: Int) -> Bool {
   claim result == @rules.allow(number)
+  claim cost.steps() <= one_search
+  claim never panics
 
   @values.has(number)
 }
@@ -78,6 +90,9 @@ pub fn Scale.snap(self, number: Int, direction: Direction) -> Int? {
       result is some(value) and (value == other or direction.prefers(number, value, other))
     }
   }
+
+  claim cost.steps() <= 4 * one_search
+  claim never panics
 
   match direction {
     :down => @values.floor(number)
@@ -121,6 +136,9 @@ pub fn Scale.step(self, start: Int, steps: Int) -> Move fails NotAllowed {
     }
   }
 
+  claim cost.steps() <= 3 * one_search
+  claim never panics
+
   if not @allows(start) { fail NotAllowed { number: start } }
   proof @ranks_count_steps(start)
   index = i128(@values.count_below(start))
@@ -137,6 +155,8 @@ pub fn Scale.step(self, start: Int, steps: Int) -> Move fails NotAllowed {
 // That's 0 if `from` is above `through`.
 pub fn Scale.count(self, from: Int, through: Int) -> Count {
   claim result == range_list(from, through + 1).count(number => @rules.allow(number))
+  claim cost.steps() <= 2 * one_search
+  claim never panics
 
   @values.count(from, through)
 }
