@@ -1,6 +1,9 @@
 // Turns a user's rules into runs, in one sweep from the lowest Int to the highest. After this,
 // nothing has to treat boundaries, extras or forbidden stretches as special cases.
 
+part proofs/layout
+
+import cost
 import ./rules { Rules, Stretch }
 import ./runs { Run, Runs }
 
@@ -13,20 +16,27 @@ data Piece { through: Int, pattern: Pattern }
 internal fn lay_out(rules: Rules) -> Runs {
   proved require rules.are_valid()
   claim every number: Int { result.holds(number) == rules.allow(number) }
+  claim cost.steps() <= 1400 * rules.size() + 2400
 
   extras = rules.extras.sorted()
   forbidden = rules.forbidden.sorted_by(stretch => stretch.from)
   var runs = Runs(), from = Int.min_value(), passed: Size = 0
+  spec sorting = cost.steps()
   loop {
     invariant every number: Int {
       runs.holds(number) == (number < from and rules.allow(number))
     }
 
+    // Each piece ends at an edge that no earlier piece did, and each stretch is skipped only once.
+    invariant passed <= forbidden.size
+    invariant cost.steps() <= sorting + passed + steps_per_piece * edges_below(rules, from)
     decreases Int.max_value() - from
 
     // Skip the stretches that the sweep has left behind.
     while passed < forbidden.size and forbidden[passed].through < from {
       invariant every i in 0..passed { forbidden[i].through < from }
+      invariant passed <= forbidden.size
+      invariant cost.steps() <= sorting + passed + 1 + steps_per_piece * edges_below(rules, from)
       decreases forbidden.size - passed
 
       passed += 1
@@ -40,6 +50,7 @@ internal fn lay_out(rules: Rules) -> Runs {
     )
     if piece.run(from) is some(run) { runs.push(run) }
     if piece.through == Int.max_value() { return runs }
+    proof passing_an_edge(rules, from, piece.through)
     from = piece.through + 1
   }
 }
@@ -48,6 +59,7 @@ internal fn lay_out(rules: Rules) -> Runs {
 fn band_piece(rules: Rules, from: Int) -> Piece {
   proved require rules.are_valid()
   claim result.through >= from
+  claim result.through == Int.max_value() or is_edge(rules, result.through)
   claim every number: Int {
     if from <= number <= result.through { result.pattern.has(number) == rules.has_step_at(number) }
   }
@@ -62,6 +74,9 @@ fn band_piece(rules: Rules, from: Int) -> Piece {
 fn with_extras(piece: Piece, from: Int, extras: [Int]) -> Piece {
   proved require from <= piece.through and extras.is_sorted()
   claim from <= result.through <= piece.through
+  claim result.through == piece.through
+    or extras.has(result.through)
+    or extras.has(result.through + 1)
   claim every number: Int {
     if from <= number <= result.through {
       result.pattern.has(number) == (piece.pattern.has(number) or extras.has(number))

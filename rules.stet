@@ -102,6 +102,8 @@ pub spec fn Rules.are_valid_before(self, problem: Problem) -> Bool {
   }
 }
 
+pub spec fn Rules.size(self) -> Int { @bands.size + @extras.size + @forbidden.size }
+
 pub spec fn Rules.allow(self, number: Int) -> Bool {
   (@has_step_at(number) or @extras.has(number)) and not @forbid(number)
 }

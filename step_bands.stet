@@ -51,6 +51,9 @@ pub fn Scale.new(take rules: Rules) -> Scale fails Problem {
   claim terminates
   claim never panics
 
+  // The log in n log n has a limit, so it's part of the factor here. Most of that is for sorting.
+  claim cost.steps() <= 1500 * rules.size() + 2500
+
   rules.validate()
   values = lay_out(rules)
   Scale { rules, values }
