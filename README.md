@@ -63,4 +63,4 @@ These hold for every scale and every Int.
 - A call on a scale never does more work than four binary searches could, which is 256 loop iterations, however large the scale and however far apart the numbers are.
 - Building takes at most 1,500 n + 2,500 steps, however the extras and stretches repeat or overlap. So it's never quadratic, and doesn't depend on how many values there are.
 
-The wording of failures and real running time are only tested. test/large.stet tries a million each of bands, extras and stretches, and tests/model.tests compares each call with a slow, plain version.
+The wording of failures and real running time are only tested. test/large.stet tries a million each of bands, extras and stretches, test/large_overlaps.stet tries as many that overlap and repeat, and tests/model.tests compares each call with a slow, plain version.
