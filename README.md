@@ -57,7 +57,8 @@ These hold for every scale and every Int.
 - Rules are refused exactly when they have one of the mistakes above. The `Problem` names a mistake that's really there, in the first faulty band, or else in the first faulty stretch.
 - `band_at` finds the governing band, and `allows` accepts exactly the values that the rules describe.
 - Snapping returns the closest allowed value in its direction, and none only if there isn't one. It leaves an allowed value unchanged, never reverses the order of two numbers, and never returns a forbidden value.
-- A move from an allowed value takes exactly the steps that were asked for, or else stops at the highest or lowest value and says how many it took. Stepping back by the steps that were taken returns to the start.
+- A move from an allowed value takes exactly the steps that were asked for, or else stops at the highest or lowest value and says how many it took. It never skips an allowed value, or lands on a forbidden one.
+- Stepping back by the steps that were taken returns to the start. That leaves out a move that takes all of 2^63 steps down, since the count for the way back isn't an Int.
 - A count equals what you'd get by trying every number in the range.
 - Every call finishes, and nothing overflows or panics.
 - A call on a scale never does more work than four binary searches could, which is 256 loop iterations, however large the scale and however far apart the numbers are.

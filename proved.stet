@@ -26,12 +26,13 @@ pub proof fn snapping_avoids_what_is_forbidden(scale: Scale, number: Int, direct
   }
 }
 
-// With a negative count, this also covers stepping down and then up.
+// With a negative count, this also covers stepping down and then up. Only a move that takes all of
+// 2^63 steps down is left out, since the count for the way back isn't an Int.
 pub proof fn stepping_back_returns(scale: Scale, start: Int, steps: Int) {
-  require scale.allows(start), steps > Int.min_value()
+  require scale.allows(start)
 
   claim match scale.step(start, steps) {
-    :arrived(value) => scale.step(value, -steps) == :arrived(start)
+    :arrived(value) => steps == Int.min_value() or scale.step(value, -steps) == :arrived(start)
     :stopped_at_end(end) => scale.step(end.value, -end.steps_taken) == :arrived(start)
   }
 
@@ -50,4 +51,27 @@ pub proof fn stepping_goes_the_way_that_was_asked(scale: Scale, start: Int, step
   claim if scale.step(start, steps) is :arrived(value) {
     (value > start) == (steps > 0) and (value < start) == (steps < 0)
   }
+}
+
+// The harm that mustn't happen: a move hands out a forbidden value, even as the end where it stops.
+pub proof fn stepping_avoids_what_is_forbidden(scale: Scale, start: Int, steps: Int) {
+  require scale.allows(start)
+
+  spec value = match scale.step(start, steps) {
+    :arrived(value) => value
+    :stopped_at_end(end) => end.value
+  }
+
+  claim every stretch in scale.rules.forbidden { value < stretch.from or value > stretch.through }
+}
+
+// The harm that mustn't happen: one step passes over a value that the user could have had.
+pub proof fn a_step_skips_no_value(scale: Scale, start: Int, other: Int) {
+  require scale.allows(start), scale.allows(other)
+
+  claim if other > start { scale.step(start, 1) is :arrived(next) and next <= other }
+  claim if other < start { scale.step(start, -1) is :arrived(next) and next >= other }
+
+  scale.ranks_count_steps(start)
+  scale.ranks_count_steps(other)
 }

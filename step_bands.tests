@@ -156,6 +156,11 @@ test "a move that an end cuts short says where it stopped, and how far it got" {
   expect dial().step(500, 1) == :stopped_at_end(End { value: 500, steps_taken: 0 })
 }
 
+test "a move to an end can be undone, even if it asked for the most steps there can be" {
+  :stopped_at_end(end) = dial().step(70, each(least, most)) else panic("it should have stopped")
+  expect dial().step(end.value, -end.steps_taken) == :arrived(70)
+}
+
 test "a move can't start from a number that isn't allowed" {
   expect dial().step(30, each(-1, 0, 1)) fails NotAllowed { number: 30 }
   expect "{NotAllowed { number: 30 }}" == "can't step from 30, which isn't an allowed value"
