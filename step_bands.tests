@@ -54,6 +54,11 @@ test "of several faulty bands, the first is reported, whatever its mistake" {
   expect Scale(Rules { bands: [band(0, 1), first, second], through: 9 }) fails problem
 }
 
+test "a band whose step and start are both wrong is reported for its step" {
+  bands: List<Band> = [band(0, 1), band(each(0, 99), 0)]
+  expect Scale(Rules { bands, through: 9 }) fails :step_not_positive(1)
+}
+
 test "a faulty band is reported before a faulty stretch, even one with a lower index" {
   expect Scale(Rules {
     bands: [band(0, 1), band(9, 0)],
