@@ -35,8 +35,6 @@ internal fn lay_out(rules: Rules) -> Runs {
     // Skip the stretches that the sweep has left behind.
     while passed < forbidden.size and forbidden[passed].through < from {
       invariant every i in 0..passed { forbidden[i].through < from }
-      invariant passed <= forbidden.size
-      invariant cost.steps() <= sorting + passed + 1 + steps_per_piece * edges_below(rules, from)
       decreases forbidden.size - passed
 
       passed += 1

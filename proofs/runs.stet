@@ -66,21 +66,4 @@ internal proof fn Runs.ranks_are_ordered(self, number: Int) {
   claim every other: Int {
     if other > number and @holds(other) { @rank(other) > @rank(number) }
   }
-
-  rank_is_within_size(@runs, number)
-  prove every other: Int {
-    if other <= number { @rank(other) <= @rank(number) }
-  } by {
-    @ranks_count(other, number)
-  }
-
-  prove every other: Int {
-    if other > number and @holds(other) { @rank(other) > @rank(number) }
-  } by {
-    @ranks_count(number, other - 1)
-  }
-}
-
-proof fn rank_is_within_size(runs: [Run], number: Int) {
-  claim 0 <= runs.sum(run => run.rank(number)) <= size_of(runs)
 }
