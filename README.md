@@ -50,7 +50,7 @@ Extras and stretches may come in any order, repeat and overlap.
 | `step(start, steps)` | Moves up, or down if `steps` is negative. It returns `:arrived(value)`, or `:stopped_at_end(end)` if the values ran out first. It fails with `NotAllowed` if `start` isn't an allowed value, so snap that first. |
 | `count(from, through)` | Counts the allowed values, including both ends, and is 0 if `from` is above `through`. A `Count` is an i128, since a scale can have 2^64 values. `Int.of(count)` converts it. |
 
-With n bands, extras and stretches in all, building takes about n log n steps, and any other call about log n, however many values it crosses.
+With n bands, extras and stretches in all, the work of building grows as n log n, and that of any other call as log n, however many values it crosses.
 
 ## What's proved
 These hold for every scale and every Int.
@@ -60,8 +60,19 @@ These hold for every scale and every Int.
 - A move from an allowed value takes exactly the steps that were asked for, or else stops at the highest or lowest value and says how many it took. It never skips an allowed value, or lands on a forbidden one.
 - Stepping back by the steps that were taken returns to the start. That leaves out a move that takes all of 2^63 steps down, since the count for the way back isn't an Int.
 - A count equals what you'd get by trying every number in the range.
-- Every call finishes, and nothing overflows or panics.
-- A call on a scale never does more work than four binary searches could, which is 256 loop iterations, however large the scale and however far apart the numbers are.
-- Building takes at most 1,500 n + 2,500 steps, however the extras and stretches repeat or overlap. So it's never quadratic, and doesn't depend on how many values there are.
+- Each of the calls above finishes, and nothing overflows or panics.
+- A call on a scale takes at most 256 units of work, however large the scale and however far apart the numbers are. A unit is roughly one pass of a loop, so that's what four binary searches can take.
+- Building takes at most 1,500 n + 2,500 units, however the extras and stretches repeat or overlap. So it's never quadratic, and the limit doesn't depend on how many values there are.
 
-The wording of failures and real running time are only tested. test/large.stet tries a million each of bands, extras and stretches, test/large_overlaps.stet tries as many that overlap and repeat, and tests/model.tests compares each call with a slow, plain version.
+### Where the proofs stop
+- The limits on work are in Stet's model of cost, and aren't limits on time or memory. They count each search and sort as if its list were as long as a list can be, so they don't prove the log n itself.
+- The proofs assume the claims of Stet's standard library, and that memory doesn't run out.
+- `stet prove` reports some claims as proved "for calls that return". Those are all on internal helpers. Each public call is proved to finish without a panic, along with every helper that it calls.
+
+## What's only tested
+- The wording of failures, and which mistake is reported for a band that has two.
+- Real running time. test/large.stet tries a million each of bands, extras and stretches. test/large_overlaps.stet tries a million stretches that are identical, nested, staggered or inside a long one, with extras that repeat or are forbidden.
+- That the claims' own definitions, such as that of an allowed value, say what this page does. tests/model.tests compares each call on a scale with a slow, plain version that doesn't use them.
+- The example above, and the demo.
+
+No rule relies on a check at run time, other than the refusals that are listed under Calls.
