@@ -61,17 +61,16 @@ These hold for every scale and every Int.
 - Stepping back by the steps that were taken returns to the start. That leaves out a move that takes all of 2^63 steps down, since the count for the way back isn't an Int.
 - A count equals what you'd get by trying every number in the range.
 - Each of the calls above finishes, and nothing overflows or panics.
-- A call on a scale takes at most 256 units of work, however large the scale and however far apart the numbers are. A unit is roughly one pass of a loop, so that's what four binary searches can take.
-- Building takes at most 1,500 n + 2,500 units, however the extras and stretches repeat or overlap. So it's never quadratic, and the limit doesn't depend on how many values there are.
+- Building goes along the scale once, in at most 2 n + 2 pieces, however the extras and stretches repeat or overlap. It stores at most one evenly spaced run for each piece, however many values there are.
 
 ### Where the proofs stop
-- The limits on work are in Stet's model of cost, and aren't limits on time or memory. They count each search and sort as if its list were as long as a list can be, so they don't prove the log n itself.
+- No limit on a call's time is proved. The count of pieces leaves out the checking and sorting that come first, and the work that's done for each piece.
 - The proofs assume the claims of Stet's standard library, and that memory doesn't run out.
 - `stet prove` reports some claims as proved "for calls that return". Those are all on internal helpers. Each public call is proved to finish without a panic, along with every helper that it calls.
 
 ## What's only tested
 - The wording of failures, and which mistake is reported for a band that has two.
-- Real running time. test/large.stet tries a million each of bands, extras and stretches. test/large_overlaps.stet tries a million stretches that are identical, nested, staggered or inside a long one, with extras that repeat or are forbidden.
+- Speed: that building takes n log n, and that a call is quick however far apart its numbers are. test/large.stet tries a million each of bands, extras and stretches. test/large_overlaps.stet tries a million stretches that are identical, nested, staggered or inside a long one, with extras that repeat or are forbidden.
 - That the claims' own definitions, such as that of an allowed value, say what this page does. tests/model.tests compares each call on a scale with a slow, plain version that doesn't use them.
 - The example above, and the demo.
 

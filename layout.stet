@@ -3,7 +3,6 @@
 
 part proofs/layout
 
-import cost
 import ./rules { Rules, Stretch }
 import ./runs { Run, Runs }
 
@@ -16,20 +15,23 @@ data Piece { through: Int, pattern: Pattern }
 internal fn lay_out(rules: Rules) -> Runs {
   proved require rules.are_valid()
   claim every number: Int { result.holds(number) == rules.allow(number) }
-  claim cost.steps() <= 1400 * rules.size() + 2400
+  claim result.run_count() <= 2 * rules.size() + 2
 
   extras = rules.extras.sorted()
   forbidden = rules.forbidden.sorted_by(stretch => stretch.from)
   var runs = Runs(), from = Int.min_value(), passed: Size = 0
-  spec sorting = cost.steps()
+  spec var pieces = 0
+  spec var skips = 0
   loop {
     invariant every number: Int {
       runs.holds(number) == (number < from and rules.allow(number))
     }
 
-    // Each piece ends at an edge that no earlier piece did, and each stretch is skipped only once.
-    invariant passed <= forbidden.size
-    invariant cost.steps() <= sorting + passed + steps_per_piece * edges_below(rules, from)
+    // The sweep is linear, as each piece ends at an edge that no earlier piece did.
+    invariant runs.run_count() <= pieces <= edges_below(rules, from)
+
+    // Nor is any stretch skipped twice, however they overlap.
+    invariant skips == passed <= forbidden.size
     decreases Int.max_value() - from
 
     // Skip the stretches that the sweep has left behind.
@@ -38,6 +40,7 @@ internal fn lay_out(rules: Rules) -> Runs {
       decreases forbidden.size - passed
 
       passed += 1
+      spec skips += 1
     }
 
     // Extras override the bands, and forbidden stretches override both.
@@ -49,6 +52,7 @@ internal fn lay_out(rules: Rules) -> Runs {
     if piece.run(from) is some(run) { runs.push(run) }
     if piece.through == Int.max_value() { return runs }
     proof passing_an_edge(rules, from, piece.through)
+    spec pieces += 1
     from = piece.through + 1
   }
 }

@@ -1,6 +1,6 @@
 // Laws that compare several calls. This file is only here for its proofs.
 
-// This covers all of the package, including a call that's added without a claim on its cost.
+// This covers all of the package, including a call that's added without `claim terminates`.
 must terminate
 
 import ./step_bands { Direction, Scale }

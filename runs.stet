@@ -156,6 +156,8 @@ internal fn Runs.at(self, index: i128) -> Int {
   number
 }
 
+internal spec fn Runs.run_count(self) -> Int { @runs.size }
+
 // A number's rank is how many of the set's numbers are at or below it.
 internal spec fn Runs.rank(self, number: Int) -> Int { @runs.sum(run => run.rank(number)) }
 

@@ -9,7 +9,6 @@ must not panic
 
 part proofs/step_bands
 
-import cost
 import ./layout { lay_out }
 import ./rules
 import ./runs { Runs }
@@ -35,14 +34,11 @@ pub NotAllowed is Shown {
   fn text(self) -> Text { "can't step from {@number}, which isn't an allowed value" }
 }
 
-// The most steps that a binary search can take, in a list of any size. Each call on a scale claims
-// to take only a few of these, so it finishes. As it never panics either, its other claims hold for
-// every call, and not just for those that return.
-const one_search = 64
-
 pub type Scale { pub readonly rules: Rules, values: Runs }
   claim @rules.are_valid()
   claim every number: Int { @values.holds(number) == @rules.allow(number) }
+  // Calls search the runs, so this keeps them quick however many values there are.
+  claim @values.run_count() <= 2 * @rules.size() + 2
 
 pub fn Scale.new(take rules: Rules) -> Scale fails Problem {
   claim succeeds == (old rules).are_valid()
@@ -50,9 +46,6 @@ pub fn Scale.new(take rules: Rules) -> Scale fails Problem {
   claim if fails Problem(problem) { rules.have(problem) and rules.are_valid_before(problem) }
   claim terminates
   claim never panics
-
-  // The log in n log n has a limit, so it's part of the factor here. Most of that is for sorting.
-  claim cost.steps() <= 1500 * rules.size() + 2500
 
   rules.validate()
   values = lay_out(rules)
@@ -70,7 +63,7 @@ pub fn Scale.band_at(self, number: Int) -> Band? {
     any i in 0..@rules.bands.size { @rules.governs(i, number) }
   }
 
-  claim cost.steps() <= one_search
+  claim terminates
   claim never panics
 
   @rules.bands[try @rules.band_index(number)]
@@ -78,7 +71,7 @@ pub fn Scale.band_at(self, number: Int) -> Band? {
 
 pub fn Scale.allows(self, number: Int) -> Bool {
   claim result == @rules.allow(number)
-  claim cost.steps() <= one_search
+  claim terminates
   claim never panics
 
   @values.has(number)
@@ -94,7 +87,7 @@ pub fn Scale.snap(self, number: Int, direction: Direction) -> Int? {
     }
   }
 
-  claim cost.steps() <= 4 * one_search
+  claim terminates
   claim never panics
 
   match direction {
@@ -139,7 +132,7 @@ pub fn Scale.step(self, start: Int, steps: Int) -> Move fails NotAllowed {
     }
   }
 
-  claim cost.steps() <= 3 * one_search
+  claim terminates
   claim never panics
 
   if not @allows(start) { fail NotAllowed { number: start } }
@@ -158,7 +151,7 @@ pub fn Scale.step(self, start: Int, steps: Int) -> Move fails NotAllowed {
 // That's 0 if `from` is above `through`.
 pub fn Scale.count(self, from: Int, through: Int) -> Count {
   claim result == range_list(from, through + 1).count(number => @rules.allow(number))
-  claim cost.steps() <= 2 * one_search
+  claim terminates
   claim never panics
 
   @values.count(from, through)

@@ -1,8 +1,5 @@
 part of layout
 
-// A piece takes two binary searches of up to 64 steps each, and a few steps to store its run.
-const steps_per_piece = 150
-
 // An edge is a number at which the rules can end a piece, since the next may follow another
 // pattern.
 spec fn is_edge(rules: Rules, number: Int) -> Bool {
