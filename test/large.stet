@@ -8,6 +8,10 @@ const width = 1_000_000_000_000
 // Each band has its multiples of 10, less 10 and 20, and with 5 as an extra.
 const values_per_band = width / 10 - 1
 
+// These are some fifty times what each part takes, so that a slow machine passes.
+const build_limit = 30s
+const answer_limit = 150s
+
 // Visits each band once, out of order, since 7919 shares no factor with the count.
 fn scattered(i: Int) -> Int { i * 7919 % band_count }
 
@@ -23,6 +27,7 @@ fn main() {
   })
 
   built = Clock.monotonic()
+  if built - began > build_limit { panic("building took {built - began}") }
   for i in 0..band_count {
     index = scattered(i)
     from = index * width
@@ -31,6 +36,7 @@ fn main() {
       and scale.count(0, from) == index * values_per_band + 1
       and scale.step(0, index * values_per_band + 2) == :arrived(from + 30)
     if not is_right { panic("a wrong answer in band {index}") }
+    if Clock.monotonic() - built > answer_limit { panic("ran out of time after {i} bands") }
   }
 
   Console.print("built in {built - began}, and answered in {Clock.monotonic() - built}")
