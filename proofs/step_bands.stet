@@ -20,7 +20,6 @@ internal proof fn Scale.ranks_count_steps(self, value: Int) {
   }
 
   @values.rank_grows(value)
-  @values.ranks_are_ordered(value)
   prove every other: Int {
     @values.rank(other) <= @values.size
       and if other < value { @values.rank(other) < @values.rank(value) }
