@@ -12,17 +12,46 @@ cd "$project"
 stet new . tool empty > /dev/null
 stet add "$package" local/step_bands
 
+# The rules and numbers come from the arguments, so the proofs have to hold for any of them.
 cat > src/main.stet <<'END'
 must not panic
 must terminate
 
-import local/step_bands { Band, Rules, Scale }
+import local/step_bands { Band, Direction, Rules, Scale, Stretch }
+
+fn report(take rules: Rules, number: Int, other: Int) -> Text {
+  scale = Scale.new(rules) catch problem { return "{problem}" }
+  move = scale.step(number, other) catch refusal { return "{refusal}" }
+  snaps = Direction.all.filter_map(direction => scale.snap(other, direction))
+  step = scale.band_at(other)?.step else 0
+  "{move} {snaps} {step} {scale.allows(other)} {scale.count(number, other)}"
+}
 
 fn main() -> u8 {
-  scale = Scale(Rules { bands: [Band { from: 0, step: 5, origin: 0 }] })
-  if scale.snap(7, :up) == 10 { 0 } else { 1 }
+  numbers = Env.args().filter_map(argument => argument.to_int())
+  [from, step, origin, through, extra, low, high, number, other] = numbers else return 2
+  rules = Rules {
+    bands: [Band { from, step, origin }],
+    through,
+    extras: [extra],
+    forbidden: [Stretch { from: low, through: high }],
+  }
+
+  Console.print(report(rules, number, other))
+  0
 }
 END
 
+# A release only proves what the program reaches, so it has to make every public call.
+calls=$(sed -nE 's/^(pub|export) fn ([A-Za-z]+\.)?([a-z0-9_]+).*/\3/p' "$package/step_bands.stet")
+test -n "$calls"
+for call in $calls; do
+  grep -q "[ .]$call(" src/main.stet || { echo "the program above has to call $call"; exit 1; }
+done
+
 stet release
-out/main
+
+# The scale allows 0, 5, 6, 20, 25 and 30.
+answer=$(out/main 0 5 0 30 6 10 15 0 3)
+echo "$answer"
+test "$answer" = "arrived(20) [0, 5, 5, 5] 5 false 1"
