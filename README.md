@@ -72,6 +72,7 @@ These hold for every scale and every Int.
 - The wording of failures, and which mistake is reported for a band that has two.
 - Speed: that building takes n log n, and that a call is quick however far apart its numbers are. test/large.stet tries a million each of bands, extras and stretches. test/large_overlaps.stet tries a million stretches that are identical, nested, staggered or inside a long one, with extras that repeat or are forbidden.
 - That the claims' own definitions, such as that of an allowed value, say what this page does. tests/model.tests compares each call on a scale with a slow, plain version that doesn't use them.
+- That a program which says `must not panic` and `must terminate` can be released with this package. test/strict_importer.sh releases one that makes every call.
 - The example above, and the demo.
 
 No rule relies on a check at run time, other than the refusals that are listed under Calls.

@@ -74,7 +74,13 @@ fn band_piece(rules: Rules, from: Int) -> Piece {
 }
 
 fn with_extras(piece: Piece, from: Int, extras: [Int]) -> Piece {
-  proved require from <= piece.through and extras.is_sorted()
+  require from <= piece.through
+
+  // This is `is_sorted` written out, since an importer's proofs don't assume that a call returns.
+  proved require every j in 0..extras.size {
+    every i in 0..j { extras[i] <= extras[j] }
+  }
+
   claim from <= result.through <= piece.through
   claim result.through == piece.through
     or extras.has(result.through)
@@ -97,7 +103,7 @@ fn without_forbidden(piece: Piece, from: Int, next: Stretch?) -> Piece {
 }
 
 fn Piece.before(self, number: Int) -> Piece {
-  proved require number > Int.min_value()
+  require number > Int.min_value()
 
   Piece { ..self, through: min(@through, number - 1) }
 }
