@@ -17,4 +17,3 @@
 
 ## Other rules
 - A scale may have no bands, or allow nothing at all. On one that allows nothing, every snap is none and every count is 0.
-- If the rules have several mistakes, the one that's reported is in the first faulty band, or else in the first faulty stretch. A band whose step and start are both wrong is reported for its step.

@@ -54,9 +54,10 @@ With n bands, extras and stretches in all, the work of building grows as n log n
 
 ## What's proved
 These hold for every scale and every Int.
-- Rules are refused exactly when they have one of the mistakes above. The `Problem` names a mistake that's really there, in the first faulty band, or else in the first faulty stretch.
+- Rules are refused exactly when they have one of the mistakes above. The `Problem` names a mistake that's really there, in the first faulty band, or else in the first faulty stretch. A band whose step and start are both wrong is reported for its step.
 - `band_at` finds the governing band, and `allows` accepts exactly the values that the rules describe.
 - Snapping returns the closest allowed value in its direction, and none only if there isn't one. It leaves an allowed value unchanged, never reverses the order of two numbers, and never returns a forbidden value.
+- A move is refused exactly when its start isn't allowed, and the refusal names that start.
 - A move from an allowed value takes exactly the steps that were asked for, or else stops at the highest or lowest value and says how many it took. It never skips an allowed value, or lands on a forbidden one.
 - Stepping back by the steps that were taken returns to the start. That leaves out a move that takes all of 2^63 steps down, since the count for the way back isn't an Int.
 - A count equals what you'd get by trying every number in the range.
@@ -69,7 +70,7 @@ These hold for every scale and every Int.
 - `stet prove` reports some claims as proved "for calls that return". Those are all on internal helpers. Each public call is proved to finish without a panic, along with every helper that it calls.
 
 ## What's only tested
-- The wording of failures, and which mistake is reported for a band that has two.
+- The wording of failures.
 - Speed: that building takes n log n, and that a call is quick however far apart its numbers are. test/large.stet tries a million each of bands, extras and stretches. test/large_overlaps.stet tries a million stretches that are identical, nested, staggered or inside a long one, with extras that repeat or are forbidden.
 - That the claims' own definitions, such as that of an allowed value, say what this page does. tests/model.tests compares each call on a scale with a slow, plain version that doesn't use them.
 - That a program which says `must not panic` and `must terminate` can be released with this package. test/strict_importer.sh releases one that makes every call.

@@ -94,10 +94,12 @@ pub spec fn Rules.have(self, problem: Problem) -> Bool {
   }
 }
 
-// Whether there's no mistake ahead of the place that a problem names. Bands come before stretches.
+// Whether there's no mistake ahead of the place that a problem names. Bands come before stretches,
+// and a band's step comes before its start.
 pub spec fn Rules.are_valid_before(self, problem: Problem) -> Bool {
   match problem {
-    :step_not_positive(i) | :band_out_of_order(i) | :band_past_end(i) => @first_bands_are_valid(i)
+    :step_not_positive(i) => @first_bands_are_valid(i)
+    :band_out_of_order(i) | :band_past_end(i) => @first_bands_are_valid(i) and @bands[i].step >= 1
     :stretch_reversed(i) => @first_bands_are_valid(@bands.size) and @first_stretches_are_valid(i)
   }
 }

@@ -111,6 +111,7 @@ fn Scale.nearest(self, number: Int, tie_goes_up: Bool) -> Int? {
 // back to it, so snap it first.
 pub fn Scale.step(self, start: Int, steps: Int) -> Move fails NotAllowed {
   claim succeeds == @rules.allow(start)
+  claim if fails NotAllowed(refusal) { refusal.number == start }
   claim if succeeds and result is :arrived(value) {
     @rules.allow(value) and @rules.steps_between(start, value) == steps
   }
