@@ -5,6 +5,7 @@
 - **Can a move start from a number that isn't allowed?** We say no, since the move couldn't be undone. The caller snaps first, and so chooses the direction.
 - **Has a move that lands exactly on the highest or lowest value "reached an end"?** We say no, since it took all of its steps and can be undone. Only a move that an end cuts short is reported.
 - **Does "between two numbers" include them, and may they come in either order?** We include both. If the first is above the second the count is 0, so that `count(bid + 1, budget)` is 0 once the budget is spent.
+- **Does "any number of steps" go beyond an Int?** We say no. On a scale with 2^63 values or more, a count may not fit in one move, and a move of exactly 2^63 steps down takes two moves to undo. The alternative is to make `steps` and `steps_taken` i128s, which a caller would then have to convert.
 
 ## Rules that must always hold
 1. The allowed values are exactly those that my bands and extras give, less what I forbade. I'm never handed any other.
