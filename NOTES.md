@@ -1,11 +1,7 @@
 # Notes
 
 ## Open questions about the spec
-- **Is an extra value inside a forbidden stretch allowed?** We say no, since handing out a forbidden value does more harm than missing an extra one. To keep one value, forbid the stretches on each side of it.
-- **Can a move start from a number that isn't allowed?** We say no, since the move couldn't be undone. The caller snaps first, and so chooses the direction.
-- **Has a move that lands exactly on the highest or lowest value "reached an end"?** We say no, since it took all of its steps and can be undone. Only a move that an end cuts short is reported.
-- **Does "between two numbers" include them, and may they come in either order?** We include both. If the first is above the second the count is 0, so that `count(bid + 1, budget)` is 0 once the budget is spent.
-- **Does "any number of steps" go beyond an Int?** We say no. On a scale with 2^63 values or more, a count may not fit in one move, and a move of exactly 2^63 steps down takes two moves to undo. The alternative is to make `steps` and `steps_taken` i128s, which a caller would then have to convert.
+None.
 
 ## Rules that must always hold
 1. The allowed values are exactly those that my bands and extras give, less what I forbade. I'm never handed any other.
@@ -15,6 +11,14 @@
 5. Stepping up and then down by the same count brings me back, unless I was told of an end.
 6. A count is exact, however far apart the two numbers are, and takes no longer when they're far apart.
 7. No number, however large or small, makes the package overflow or crash.
+8. A pattern gives exactly the allowed values, snaps, moves and counts that I'd get by listing every one of its values by hand. Nothing that cuts a repeat shifts or restarts it.
+9. A mistyped pattern is refused, and I'm told where its first mistake is. My offsets are never sorted, wrapped or merged.
+10. The time and memory for building follow the size of my rules as written, with each offset counted once, however often a pattern repeats or is cut. Other calls are logarithmic in that size, apart from copying the offsets that they return.
 
 ## Other rules
+- Forbidden beats extra. To keep one value, forbid the stretches on each side of it.
+- A move from a number that isn't allowed is refused, since it couldn't be undone.
+- A move that lands exactly on the highest or lowest value has arrived. Only a move that an end cuts short is reported.
+- A count includes both ends, and is 0 if they're reversed.
+- A move's number of steps is an Int. So on a scale with 2^63 values or more, a count may not fit in one move, and a move of exactly 2^63 steps down takes two moves to undo.
 - A scale may have no bands, or allow nothing at all. On one that allows nothing, every snap is none and every count is 0.
