@@ -87,6 +87,11 @@ test "a scale allows its steps and extras, less what's forbidden" {
   expect List.filled_by(700, i => i - 100).filter(n => scale.allows(n)) == dial_values
 }
 
+// This wouldn't compile if a scale held a Frozen.
+const constant_dial = dial() catch problem { panic("{problem}") }
+
+test "a scale can be a constant" { expect constant_dial.step(22, 1) == :arrived(40) }
+
 test "a scale can be made of extras alone" {
   scale = Scale(Rules { bands: [], extras: [most, least] })
   expect scale.allows(least) and scale.allows(most) and not scale.allows(0)
