@@ -19,7 +19,7 @@ internal fn lay_out(rules: Rules) -> Runs {
 
   extras = rules.extras.sorted()
   forbidden = rules.forbidden.sorted_by(stretch => stretch.from)
-  var runs = Runs(), from = Int.min_value(), passed: Size = 0
+  var runs = Runs([]), from = Int.min_value(), passed: Size = 0
   spec var pieces = 0
   spec var skips = 0
   loop {
@@ -110,7 +110,7 @@ fn Piece.before(self, number: Int) -> Piece {
 
 fn Piece.run(self, from: Int) -> Run? {
   claim every number: Int {
-    (result is some(run) and run.holds(number))
+    (result is some(run) and run.holds([], number))
       == (from <= number <= @through and @pattern.has(number))
   }
 

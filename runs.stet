@@ -1,21 +1,33 @@
-// A set of numbers that's stored as evenly spaced runs, so that its size doesn't affect its cost.
+// A set of numbers that's stored as runs, so that its size doesn't affect its cost.
 
 part proofs/runs
+
+import ./pattern { Pattern }
 
 // A set can have all 2^64 Ints, so its size may not fit in one.
 pub type Count = i128 where 0 <= it <= 0x1_0000_0000_0000_0000
 
-// The numbers first, first + step, and so on up to last.
-internal data Run { first: Int, last: Int, step: Int }
-  where step >= 1 and first <= last and (i128(last) - first) % step == 0
+// The numbers from first up to last, at some spacing.
+internal data Run { first: Int, last: Int, spacing: Spacing } where first <= last
+
+// Many runs may be cut from one long pattern, so they only hold its index in their set's patterns.
+// Sharing it in a Frozen would stop a scale from being a constant.
+internal type Spacing = even(step: Step) | uneven(pattern: Size)
+internal type Step = Int where it >= 1
 
 // Returns the numbers in from..=through that are a whole number of steps from the origin, or none
 // if there aren't any.
 internal fn Run.within(from: Int, through: Int, step: Int, origin: Int) -> Run? {
   proved require step >= 1
-  claim if result is some(run) { from <= run.first and run.last <= through }
+  claim if result is some(run) {
+    from <= run.first
+      and run.last <= through
+      and run.spacing == :even(step)
+      and (run.last - run.first) % step == 0
+  }
+
   claim every number: Int {
-    (result is some(run) and run.holds(number))
+    (result is some(run) and run.holds([], number))
       == (from <= number <= through and (number - origin) % step == 0)
   }
 
@@ -29,62 +41,101 @@ internal fn Run.within(from: Int, through: Int, step: Int, origin: Int) -> Run? 
 
   if first > through { return none }
   last = through - (through - first) % step
-  Run { first: Int(first), last: Int(last), step }
+  Run { first: Int(first), last: Int(last), spacing: :even(step) }
 }
 
-fn Run.has(self, number: Int) -> Bool {
-  claim result == @holds(number)
+// Returns the numbers in from..=through that are on patterns[index], or none if there aren't any.
+internal fn Run.on_pattern(from: Int, through: Int, patterns: [Pattern], index: Size) -> Run? {
+  proved require index < patterns.size
+  claim if result is some(run) { run.holds_its_ends(patterns) }
+  claim every number: Int {
+    (result is some(run) and run.holds(patterns, number))
+      == (from <= number <= through and patterns[index].holds(number))
+  }
 
-  @first <= number <= @last and (i128(number) - @first) % @step == 0
+  pattern = patterns[index]
+  start = pattern.index_from(from)
+  end = pattern.index_above(through)
+  if start >= end { return none }
+  Run { first: pattern.at(start), last: pattern.at(end - 1), spacing: :uneven(index) }
 }
 
-fn Run.count_through(self, number: Int) -> Count {
-  claim result == @rank(number)
+fn Run.has(self, patterns: [Pattern], number: Int) -> Bool {
+  proved require @holds_its_ends(patterns)
+  claim result == @holds(patterns, number)
 
-  if number < @first { 0 } else { (i128(min(number, @last)) - @first) / @step + 1 }
+  @first <= number <= @last and match @spacing {
+    :even(step) => (i128(number) - @first) % step == 0
+    :uneven(i) => patterns[i].has(number)
+  }
 }
 
-fn Run.at(self, index: i128) -> Int {
-  proved require 0 <= index < @rank(@last)
-  claim @holds(result) and @rank(result) == index + 1
+fn Run.count_through(self, patterns: [Pattern], number: Int) -> Count {
+  proved require @holds_its_ends(patterns)
+  claim result == @rank(patterns, number)
 
-  Int(@first + index * @step)
+  if number < @first { return 0 }
+  through = min(number, @last)
+  match @spacing {
+    :even(step) => (i128(through) - @first) / step + 1
+    :uneven(i) => patterns[i].index_above(through) - patterns[i].index_from(@first)
+  }
+}
+
+fn Run.at(self, patterns: [Pattern], index: i128) -> Int {
+  proved require @holds_its_ends(patterns), 0 <= index < @rank(patterns, @last)
+  claim @holds(patterns, result) and @rank(patterns, result) == index + 1
+
+  match @spacing {
+    :even(step) => Int(@first + index * step)
+    :uneven(i) => patterns[i].at(patterns[i].index_from(@first) + index)
+  }
 }
 
 // totals[i] is how many numbers there are in the runs before runs[i].
-internal type Runs { runs: List<Run>, totals: List<Count>, internal readonly size: Count }
-  claim @totals.size == @runs.size and every i, total in @totals { total == size_of(@runs[..i]) }
-  claim @size == size_of(@runs)
+internal type Runs {
+  internal readonly patterns: List<Pattern>,
+  runs: List<Run>,
+  totals: List<Count>,
+  internal readonly size: Count,
+}
+  claim @totals.size == @runs.size
+    and every i, total in @totals { total == size_of(@runs[..i], @patterns) }
+  claim @size == size_of(@runs, @patterns)
   claim if @runs.last() is some(top) { @size <= top.last - Int.min_value() + 1 }
   claim are_apart(@runs)
+  claim every run in @runs { run.holds_its_ends(@patterns) }
 
-internal fn Runs.new() -> Runs {
+// Returns an empty set, whose runs may follow these patterns.
+internal fn Runs.new(take patterns: List<Pattern>) -> Runs {
+  claim result.patterns == old patterns
   claim every number: Int { not result.holds(number) }
 
-  Runs { runs: [], totals: [], size: 0 }
+  Runs { patterns, runs: [], totals: [], size: 0 }
 }
 
 // Adds a run that's above all the others.
 internal fn Runs.push(edit self, run: Run) {
+  proved require run.holds_its_ends(@patterns)
   proved require every number: Int {
     if @holds(number) { number < run.first }
   }
 
   claim every number: Int {
-    @holds(number) == ((old self).holds(number) or run.holds(number))
+    @holds(number) == ((old self).holds(number) or run.holds(@patterns, number))
   }
 
   prove every earlier in @runs { @holds(earlier.last) }
   @runs.push(run)
   @totals.push(@size)
-  @size += run.count_through(run.last)
+  @size += run.count_through(@patterns, run.last)
 }
 
 internal fn Runs.has(self, number: Int) -> Bool {
   claim result == @holds(number)
 
   started = @runs.partition_point(run => run.first <= number)
-  started > 0 and @runs[started - 1].has(number)
+  started > 0 and @runs[started - 1].has(@patterns, number)
 }
 
 // Returns how many of the set's numbers are at or below this one.
@@ -92,11 +143,11 @@ internal fn Runs.count_through(self, number: Int) -> Count {
   claim result == @rank(number)
 
   started = @runs.partition_point(run => run.first <= number)
-  proof rank_at(@runs, started, number)
+  proof rank_at(@runs, @patterns, started, number)
   if started == 0 {
     0
   } else {
-    @totals[started - 1] + @runs[started - 1].count_through(number)
+    @totals[started - 1] + @runs[started - 1].count_through(@patterns, number)
   }
 }
 
@@ -150,29 +201,46 @@ internal fn Runs.at(self, index: i128) -> Int {
 
   i = @totals.partition_point(total => total <= index) - 1
   run = @runs[i]
-  prove index - @totals[i] < run.rank(run.last)
-  number = run.at(index - @totals[i])
-  proof rank_at(@runs, i + 1, number)
+  prove index - @totals[i] < run.rank(@patterns, run.last)
+  number = run.at(@patterns, index - @totals[i])
+  proof rank_at(@runs, @patterns, i + 1, number)
   number
 }
 
 internal spec fn Runs.run_count(self) -> Int { @runs.size }
 
 // A number's rank is how many of the set's numbers are at or below it.
-internal spec fn Runs.rank(self, number: Int) -> Int { @runs.sum(run => run.rank(number)) }
-
-spec fn Run.rank(self, number: Int) -> Int {
-  if number < @first { 0 } else { (min(number, @last) - @first) / @step + 1 }
+internal spec fn Runs.rank(self, number: Int) -> Int {
+  @runs.sum(run => run.rank(@patterns, number))
 }
 
-spec fn size_of(runs: [Run]) -> Int { runs.sum(run => run.rank(run.last)) }
+spec fn Run.rank(self, patterns: [Pattern], number: Int) -> Int {
+  if number < @first { return 0 }
+  through = min(number, @last)
+  match @spacing {
+    :even(step) => (through - @first) / step + 1
+    :uneven(i) if i < patterns.size => patterns[i].rank(through) - patterns[i].rank(@first - 1)
+    :uneven(_) => 0
+  }
+}
+
+spec fn size_of(runs: [Run], patterns: [Pattern]) -> Int {
+  runs.sum(run => run.rank(patterns, run.last))
+}
 
 internal spec fn Runs.holds(self, number: Int) -> Bool {
-  any run in @runs { run.holds(number) }
+  any run in @runs { run.holds(@patterns, number) }
 }
 
-internal spec fn Run.holds(self, number: Int) -> Bool {
-  @first <= number <= @last and (number - @first) % @step == 0
+internal spec fn Run.holds(self, patterns: [Pattern], number: Int) -> Bool {
+  @first <= number <= @last and match @spacing {
+    :even(step) => (number - @first) % step == 0
+    :uneven(i) => i < patterns.size and patterns[i].holds(number)
+  }
+}
+
+internal spec fn Run.holds_its_ends(self, patterns: [Pattern]) -> Bool {
+  @holds(patterns, @first) and @holds(patterns, @last)
 }
 
 spec fn are_apart(runs: [Run]) -> Bool {

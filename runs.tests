@@ -1,7 +1,7 @@
 test "a run starts and ends on its grid, on either side of the origin" {
-  expect Run.within(1, 30, 7, origin: 100) == Run { first: 2, last: 30, step: 7 }
-  expect Run.within(-20, -1, 7, origin: 0) == Run { first: -14, last: -7, step: 7 }
-  expect Run.within(7, 7, 7, origin: 0) == Run { first: 7, last: 7, step: 7 }
+  expect Run.within(1, 30, 7, origin: 100) == Run { first: 2, last: 30, spacing: :even(7) }
+  expect Run.within(-20, -1, 7, origin: 0) == Run { first: -14, last: -7, spacing: :even(7) }
+  expect Run.within(7, 7, 7, origin: 0) == Run { first: 7, last: 7, spacing: :even(7) }
 }
 
 test "there's no run between two neighbors on the grid" {
@@ -12,14 +12,38 @@ test "a run can span every Int" {
   least = Int.min_value()
   most = Int.max_value()
   expect Run.within(least, most, most, origin: least)
-    == Run { first: least, last: most - 1, step: most }
+    == Run { first: least, last: most - 1, spacing: :even(most) }
   expect Run.within(most, most, 2, origin: least) is none
 }
 
 test "a set has the numbers of its runs, and no others" {
-  var runs = Runs()
-  runs.push(Run { first: -4, last: 2, step: 3 })
-  runs.push(Run { first: 3, last: 3, step: 1 })
-  runs.push(Run { first: 10, last: 20, step: 10 })
+  var runs = Runs([])
+  runs.push(Run { first: -4, last: 2, spacing: :even(3) })
+  runs.push(Run { first: 3, last: 3, spacing: :even(1) })
+  runs.push(Run { first: 10, last: 20, spacing: :even(10) })
   expect List.filled_by(50, i => i - 15).filter(n => runs.has(n)) == [-4, -1, 2, 3, 10, 20]
+}
+
+fn patterns() -> List<Pattern> {
+  [
+    Pattern(step: 12, origin: 0, offsets: [0, 4, 6, 8]),
+    Pattern(step: 10, origin: 0, offsets: [2, 5]),
+  ]
+}
+
+test "a run starts and ends on its pattern, partway through a repeat" {
+  expect Run.on_pattern(-7, 24, patterns(), 1) == Run { first: -5, last: 22, spacing: :uneven(1) }
+  expect Run.on_pattern(6, 6, patterns(), 0) == Run { first: 6, last: 6, spacing: :uneven(0) }
+  expect Run.on_pattern(6, 11, patterns(), 1) is none
+}
+
+test "a set numbers its values in order, across even runs and those that share a pattern" {
+  var runs = Runs(patterns())
+  runs.push(Run { first: -6, last: 4, spacing: :uneven(0) })
+  runs.push(Run { first: 5, last: 7, spacing: :even(2) })
+  runs.push(Run { first: 8, last: 12, spacing: :uneven(0) })
+  runs.push(Run { first: 15, last: 25, spacing: :uneven(1) })
+  values: List<Int> = [-6, -4, 0, 4, 5, 7, 8, 12, 15, 22, 25]
+  expect List.filled_by(50, i => i - 15).filter(n => runs.has(n)) == values
+  for i, value in values { expect runs.at(i) == value and runs.count_below(value) == i }
 }

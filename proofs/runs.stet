@@ -8,36 +8,38 @@ proof fn grid_points(point: Int, number: Int, origin: Int, step: Int) {
 }
 
 // The runs that have started, all but the last of them, count in full. The others add nothing.
-proof fn rank_at(runs: [Run], started: Int, number: Int) {
+proof fn rank_at(runs: [Run], patterns: [Pattern], started: Int, number: Int) {
   require are_apart(runs), 0 <= started <= runs.size
   require every i, run in runs { (run.first <= number) == (i < started) }
-  claim runs.sum(run => run.rank(number))
+  claim runs.sum(run => run.rank(patterns, number))
     == if started == 0 {
       0
     } else {
-      size_of(runs[..started - 1]) + runs[started - 1].rank(number)
+      size_of(runs[..started - 1], patterns) + runs[started - 1].rank(patterns, number)
     }
 }
 
-proof fn run_rank_grows(run: Run, number: Int) {
-  claim run.rank(number) == run.rank(number - 1) + Int(run.holds(number))
+proof fn run_rank_grows(run: Run, patterns: [Pattern], number: Int) {
+  claim run.rank(patterns, number)
+    == run.rank(patterns, number - 1) + Int(run.holds(patterns, number))
 }
 
-proof fn sum_of_ranks_grows(runs: [Run], number: Int) {
+proof fn sum_of_ranks_grows(runs: [Run], patterns: [Pattern], number: Int) {
   require are_apart(runs)
-  claim runs.sum(run => run.rank(number))
-    == runs.sum(run => run.rank(number - 1)) + Int(any run in runs { run.holds(number) })
+  claim runs.sum(run => run.rank(patterns, number))
+    == runs.sum(run => run.rank(patterns, number - 1))
+      + Int(any run in runs { run.holds(patterns, number) })
 
   if runs.last() is some(top) {
-    sum_of_ranks_grows(runs[..runs.size - 1], number)
-    run_rank_grows(top, number)
+    sum_of_ranks_grows(runs[..runs.size - 1], patterns, number)
+    run_rank_grows(top, patterns, number)
   }
 }
 
 internal proof fn Runs.rank_grows(self, number: Int) {
   claim @rank(number) == @rank(number - 1) + Int(@holds(number))
 
-  sum_of_ranks_grows(@runs, number)
+  sum_of_ranks_grows(@runs, @patterns, number)
 }
 
 // The difference between two ranks is what you'd get by trying each number in between.
