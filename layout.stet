@@ -3,14 +3,16 @@
 
 part proofs/layout
 
-import ./rules { Rules, Stretch }
+import ./pattern { Pattern }
+import ./rules { Band, Rules, Stretch }
 import ./runs { Run, Runs }
 
-type Pattern = nothing | everything | grid(Grid)
+// Which of a piece's numbers are allowed. A grid is for a band that has just the offset 0.
+type Fill = nothing | everything | grid(Grid) | pattern(Size)
 data Grid { step: Int, origin: Int } where step >= 1
 
-// The numbers from the sweep's position up to `through`, which all follow one pattern.
-data Piece { through: Int, pattern: Pattern }
+// The numbers from the sweep's position up to `through`, which are all filled in one way.
+data Piece { through: Int, fill: Fill }
 
 internal fn lay_out(rules: Rules) -> Runs {
   proved require rules.are_valid()
@@ -19,7 +21,8 @@ internal fn lay_out(rules: Rules) -> Runs {
 
   extras = rules.extras.sorted()
   forbidden = rules.forbidden.sorted_by(stretch => stretch.from)
-  var runs = Runs([]), from = Int.min_value(), passed: Size = 0
+  (fills, patterns) = band_fills(rules.bands)
+  var runs = Runs(patterns), from = Int.min_value(), passed: Size = 0
   spec var pieces = 0
   spec var skips = 0
   loop {
@@ -45,11 +48,11 @@ internal fn lay_out(rules: Rules) -> Runs {
 
     // Extras override the bands, and forbidden stretches override both.
     piece = without_forbidden(
-      with_extras(band_piece(rules, from), from, extras),
+      with_extras(band_piece(rules, fills, from), from, extras),
       from,
       forbidden.get(passed),
     )
-    if piece.run(from) is some(run) { runs.push(run) }
+    if piece.run(from, runs.patterns) is some(run) { runs.push(run) }
     if piece.through == Int.max_value() { return runs }
     proof passing_an_edge(rules, from, piece.through)
     spec pieces += 1
@@ -57,20 +60,46 @@ internal fn lay_out(rules: Rules) -> Runs {
   }
 }
 
+// Returns a fill for each band, and the patterns that those refer to. This is the only place that
+// copies offsets, so it doesn't matter how many pieces a band is cut into.
+fn band_fills(bands: [Band]) -> (List<Fill>, List<Pattern>) {
+  proved require every band in bands {
+    band.step >= 1 and band.offsets.size >= 1 and band.first_offsets_are_valid(band.offsets.size)
+  }
+
+  claim result.0.size == bands.size
+  claim every i, fill in result.0 { fill.stands_for(bands[i], result.1) }
+
+  var fills = List<Fill>(), patterns = List<Pattern>()
+  for band in bands {
+    if band.offsets == [0] {
+      fills.push(:grid(Grid { step: band.step, origin: band.origin }))
+    } else {
+      fills.push(:pattern(patterns.size))
+      patterns.push(Pattern(band.step, band.origin, band.offsets))
+    }
+  }
+
+  (fills, patterns)
+}
+
 // The piece that would start at `from` if there were only bands.
-fn band_piece(rules: Rules, from: Int) -> Piece {
-  proved require rules.are_valid()
+fn band_piece(rules: Rules, fills: [Fill], from: Int) -> Piece {
+  proved require rules.are_valid(), fills.size == rules.bands.size
   claim result.through >= from
   claim result.through == Int.max_value() or is_edge(rules, result.through)
   claim every number: Int {
-    if from <= number <= result.through { result.pattern.has(number) == rules.has_step_at(number) }
+    if from <= number <= result.through {
+      (every i, fill in fills {
+        if rules.governs(i, number) { result.fill == fill }
+      }) and (result.fill is :nothing or any i in 0..fills.size { rules.governs(i, number) })
+    }
   }
 
-  if from > rules.through { return Piece { through: Int.max_value(), pattern: :nothing } }
+  if from > rules.through { return Piece { through: Int.max_value(), fill: :nothing } }
   started = rules.bands.partition_point(band => band.from <= from)
   through = if rules.bands.get(started) is some(next) { next.from - 1 } else { rules.through }
-  band = rules.bands.get(started - 1) else return Piece { through, pattern: :nothing }
-  Piece { through, pattern: :grid(Grid { step: band.step, origin: band.origin }) }
+  Piece { through, fill: if started == 0 { :nothing } else { fills[started - 1] } }
 }
 
 fn with_extras(piece: Piece, from: Int, extras: [Int]) -> Piece {
@@ -87,19 +116,19 @@ fn with_extras(piece: Piece, from: Int, extras: [Int]) -> Piece {
     or extras.has(result.through + 1)
   claim every number: Int {
     if from <= number <= result.through {
-      result.pattern.has(number) == (piece.pattern.has(number) or extras.has(number))
+      result.fill == if extras.has(number) { :everything } else { piece.fill }
     }
   }
 
   next = extras.get(extras.partition_point(extra => extra < from)) else return piece
-  if next == from { Piece { through: from, pattern: :everything } } else { piece.before(next) }
+  if next == from { Piece { through: from, fill: :everything } } else { piece.before(next) }
 }
 
 // Of the stretches that don't end below `from`, `next` is the one that starts first.
 fn without_forbidden(piece: Piece, from: Int, next: Stretch?) -> Piece {
   stretch = next else return piece
   if stretch.from > from { return piece.before(stretch.from) }
-  Piece { through: stretch.through, pattern: :nothing }
+  Piece { through: stretch.through, fill: :nothing }
 }
 
 fn Piece.before(self, number: Int) -> Piece {
@@ -108,23 +137,32 @@ fn Piece.before(self, number: Int) -> Piece {
   Piece { ..self, through: min(@through, number - 1) }
 }
 
-fn Piece.run(self, from: Int) -> Run? {
+fn Piece.run(self, from: Int, patterns: [Pattern]) -> Run? {
+  proved require if @fill is :pattern(i) { i < patterns.size }
+  claim if result is some(run) { run.holds_its_ends(patterns) }
   claim every number: Int {
-    (result is some(run) and run.holds([], number))
-      == (from <= number <= @through and @pattern.has(number))
+    (result is some(run) and run.holds(patterns, number))
+      == (from <= number <= @through and @fill.has(patterns, number))
   }
 
-  match @pattern {
+  match @fill {
     :nothing => none
     :everything => Run.within(from, @through, step: 1, origin: from)
     :grid(grid) => Run.within(from, @through, grid.step, grid.origin)
+    :pattern(i) => Run.on_pattern(from, @through, patterns, i)
   }
 }
 
-spec fn Pattern.has(self, number: Int) -> Bool {
+spec fn Fill.has(self, patterns: [Pattern], number: Int) -> Bool {
   match self {
     :nothing => false
     :everything => true
     :grid(grid) => (number - grid.origin) % grid.step == 0
+    :pattern(i) => i < patterns.size and patterns[i].holds(number)
   }
+}
+
+spec fn Fill.stands_for(self, band: Band, patterns: [Pattern]) -> Bool {
+  (if self is :pattern(i) { i < patterns.size })
+    and every number: Int { @has(patterns, number) == band.has_step_at(number) }
 }

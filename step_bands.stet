@@ -53,7 +53,7 @@ pub fn Scale.new(take rules: Rules) -> Scale fails Problem {
 }
 
 // Returns the band that governs a number, whether or not the number is allowed. Returns none below
-// the first band and above the last.
+// the first band and above the last. The band is a copy, with all of its offsets.
 pub fn Scale.band_at(self, number: Int) -> Band? {
   claim every i, band in @rules.bands {
     if @rules.governs(i, number) { result == band }
