@@ -1,11 +1,12 @@
 // Compares the package with a model that tries every number in a small window. The window lies
 // around 0 or at either end of the Ints, where arithmetic would overflow.
-import step_bands { Band, Direction, End, Move, NotAllowed, Rules, Scale, Stretch }
+import step_bands { Band, Direction, End, Move, NotAllowed, Problem, Rules, Scale, Stretch }
 
 const width = 40
 
 type Offset = Int where 0 <= it < width
 type Step = Int where 1 <= it <= 12
+type LongStep = Int where it >= 1
 
 table Place | start: Int {
   bottom    | Int.min_value()
@@ -13,7 +14,20 @@ table Place | start: Int {
   top       | Int.max_value() - (width - 1)
 }
 
-data BandSketch { from: Offset, step: Step, origin: Int }
+data BandSketch { from: Offset, step: Step, origin: Int, pattern: PatternSketch? }
+
+// A pattern that goes through some places in the window, however long its repeat is.
+data PatternSketch { long_step: LongStep?, place: Offset, other_places: List<Offset> }
+
+fn BandSketch.band(self, start: Int) -> Band {
+  from = start + @from
+  pattern = @pattern else return Band { from, step: @step, origin: @origin }
+  step: Int = pattern.long_step else @step
+  places = pattern.other_places + [pattern.place]
+  var offsets = places.map(place => Int((i128(start) + place - @origin).floor_mod(step))).sorted()
+  offsets.dedup()
+  Band { from, step, origin: @origin, offsets }
+}
 
 // Valid rules that allow nothing outside the window.
 data Sketch {
@@ -32,11 +46,7 @@ fn Sketch.rules(self) -> Rules {
   bands.dedup_by(band => band.from)
   last_from = bands.last()?.from else 0
   Rules {
-    bands: bands.map(band => Band {
-      from: start + band.from,
-      step: band.step,
-      origin: band.origin,
-    }),
+    bands: bands.map(band => band.band(start)),
     through: start + min(last_from + @past_last_band, width - 1),
     extras: @extras.map(offset => start + offset),
     forbidden: @forbidden.map(((from, size)) => {
@@ -53,7 +63,7 @@ fn is_allowed(rules: Rules, number: Int) -> Bool {
   if rules.forbidden.any(stretch => stretch.from <= number <= stretch.through) { return false }
   if rules.extras.has(number) { return true }
   band = governing_band(rules, number) else return false
-  number.floor_mod(band.step) == band.origin.floor_mod(band.step)
+  band.offsets.any(offset => (i128(number) - band.origin - offset) % band.step == 0)
 }
 
 test "bands and allowed values match the model" (sketch: Sketch, anywhere: Int) {
@@ -128,5 +138,51 @@ test "moves match the model" (sketch: Sketch, any_steps: Int) {
         expect scale.step(start, steps) fails NotAllowed { number: start }
       }
     }
+  }
+}
+
+test "rules give the same answers as listing their values" (sketch: Sketch, any_steps: Int) {
+  scale = Scale(sketch.rules())
+  listed = Scale(Rules { bands: [], extras: sketch.values() })
+  for number in sketch.window() {
+    expect scale.allows(number) == listed.allows(number)
+    expect scale.count(Int.min_value(), number) == listed.count(Int.min_value(), number)
+    for direction in Direction.all {
+      expect scale.snap(number, direction) == listed.snap(number, direction)
+    }
+  }
+
+  for value in sketch.values() {
+    for steps in [-1, 1, any_steps] { expect scale.step(value, steps) == listed.step(value, steps) }
+  }
+}
+
+// With a step of 8, most of these are in range.
+type TypedOffset = Int where -1 <= it <= 8
+
+// Lists all of a band's mistakes with offsets, in the order that they should be reported.
+fn offset_mistakes(index: Int, band: Band) -> List<Problem> {
+  var mistakes = List<Problem>()
+  if band.offsets.size == 0 { mistakes.push(:offsets_empty(index)) }
+  for position, offset in band.offsets {
+    if not (0 <= offset < band.step) { mistakes.push(:offset_out_of_range(index, position)) }
+    if band.offsets[..position].last() is some(before) and before >= offset {
+      mistakes.push(:offset_out_of_order(index, position))
+    }
+  }
+
+  mistakes
+}
+
+test "refusals of offsets match the model" (lists: List<List<TypedOffset>>) {
+  var bands = List<Band>(), mistakes = List<Problem>()
+  for i, typed in lists {
+    bands.push(Band { from: i, step: 8, origin: 0, offsets: typed.map(offset => Int(offset)) })
+    mistakes.append(offset_mistakes(i, bands[i]))
+  }
+
+  match mistakes.first() {
+    some(mistake) => expect Scale(Rules { bands }) fails mistake
+    none => expect Scale(Rules { bands }).rules.bands == bands
   }
 }
