@@ -1,6 +1,8 @@
 // Some offsets that repeat without end, both ways from an origin. The values are numbered in order,
 // and index 0 is the first at or above the origin, so those below it have negative indexes.
 
+part proofs/pattern
+
 internal type Pattern { step: Int, origin: Int, offsets: List<Int> }
   claim @step >= 1 and @offsets.size >= 1
   claim every j, offset in @offsets {
@@ -23,6 +25,7 @@ internal fn Pattern.new(step: Int, origin: Int, take offsets: List<Int>) -> Patt
 internal fn Pattern.has(self, number: Int) -> Bool {
   claim result == @holds(number)
 
+  proof @rank_grows(number)
   @index_from(number) < @index_above(number)
 }
 
@@ -56,6 +59,15 @@ internal fn Pattern.at(self, index: i128) -> Int {
 
   repeats = index.floor_div(@offsets.size)
   offset = @offsets[Int(index.floor_mod(@offsets.size))]
+  spec value = @origin + repeats * @step + offset
+  prove @offsets.count(other => other <= offset) == index.floor_mod(@offsets.size) + 1
+  prove @holds(value) and @rank(value) == index + 1 by { @rank_in_repeat(repeats, offset) }
+  prove Int.min_value() <= value <= Int.max_value() by {
+    @rank_grows(value)
+    @ranks_are_ordered(value, Int.min_value() - 1)
+    @ranks_are_ordered(Int.max_value(), value - 1)
+  }
+
   Int(@origin + repeats * @step + offset)
 }
 
@@ -65,6 +77,7 @@ internal spec fn Pattern.holds(self, number: Int) -> Bool {
 
 // A number's rank is the index of the first value above it, so it rises by one at each value.
 internal spec fn Pattern.rank(self, number: Int) -> Int {
+  opaque
   distance = number - @origin
   distance.floor_div(@step) * @offsets.size
     + @offsets.count(offset => offset <= distance.floor_mod(@step))

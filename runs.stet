@@ -56,8 +56,12 @@ internal fn Run.on_pattern(from: Int, through: Int, patterns: [Pattern], index: 
   pattern = patterns[index]
   start = pattern.index_from(from)
   end = pattern.index_above(through)
+  proof pattern.ranks_in_range(from, through)
   if start >= end { return none }
-  Run { first: pattern.at(start), last: pattern.at(end - 1), spacing: :uneven(index) }
+  first = pattern.at(start)
+  last = pattern.at(end - 1)
+  proof pattern.ranks_in_range(first, last)
+  Run { first, last, spacing: :uneven(index) }
 }
 
 fn Run.has(self, patterns: [Pattern], number: Int) -> Bool {
@@ -74,6 +78,7 @@ fn Run.count_through(self, patterns: [Pattern], number: Int) -> Count {
   proved require @holds_its_ends(patterns)
   claim result == @rank(patterns, number)
 
+  proof run_ranks_are_ordered(self, patterns, @first - 1, number)
   if number < @first { return 0 }
   through = min(number, @last)
   match @spacing {
@@ -88,7 +93,11 @@ fn Run.at(self, patterns: [Pattern], index: i128) -> Int {
 
   match @spacing {
     :even(step) => Int(@first + index * step)
-    :uneven(i) => patterns[i].at(patterns[i].index_from(@first) + index)
+    :uneven(i) => {
+      pattern = patterns[i]
+      proof pattern.ranks_in_range(@first, @last)
+      pattern.at(pattern.index_from(@first) + index)
+    }
   }
 }
 
@@ -126,6 +135,7 @@ internal fn Runs.push(edit self, run: Run) {
   }
 
   prove every earlier in @runs { @holds(earlier.last) }
+  proof run_ranks_are_ordered(run, @patterns, run.first - 1, run.last)
   @runs.push(run)
   @totals.push(@size)
   @size += run.count_through(@patterns, run.last)
@@ -144,6 +154,7 @@ internal fn Runs.count_through(self, number: Int) -> Count {
 
   started = @runs.partition_point(run => run.first <= number)
   proof rank_at(@runs, @patterns, started, number)
+  proof @rank_is_within_size(number)
   if started == 0 {
     0
   } else {
@@ -191,7 +202,10 @@ internal fn Runs.ceiling(self, number: Int) -> Int? {
   proof @ranks_are_ordered(number - 1)
   count = @count_below(number)
   if count == @size { return none }
-  @at(count)
+  found = @at(count)
+  proof @rank_grows(found)
+  proof @ranks_are_ordered(found - 1)
+  found
 }
 
 // Returns the number that would be at this index if the set were a sorted list.
@@ -199,8 +213,11 @@ internal fn Runs.at(self, index: i128) -> Int {
   proved require 0 <= index < @size
   claim @holds(result) and @rank(result) == index + 1
 
+  proof @totals_are_ordered()
   i = @totals.partition_point(total => total <= index) - 1
   run = @runs[i]
+  prove size_of(@runs[..i + 1], @patterns) == @totals[i] + run.rank(@patterns, run.last)
+  prove index < size_of(@runs[..i + 1], @patterns) by { cases i + 1 == @runs.size }
   prove index - @totals[i] < run.rank(@patterns, run.last)
   number = run.at(@patterns, index - @totals[i])
   proof rank_at(@runs, @patterns, i + 1, number)

@@ -22,6 +22,21 @@ proof fn rank_at(runs: [Run], patterns: [Pattern], started: Int, number: Int) {
 proof fn run_rank_grows(run: Run, patterns: [Pattern], number: Int) {
   claim run.rank(patterns, number)
     == run.rank(patterns, number - 1) + Int(run.holds(patterns, number))
+
+  if run.spacing is :uneven(i) and i < patterns.size { patterns[i].rank_grows(number) }
+}
+
+proof fn run_ranks_are_ordered(run: Run, patterns: [Pattern], low: Int, high: Int) {
+  claim if low <= high {
+    0 <= run.rank(patterns, high) - run.rank(patterns, low) <= high - low
+  }
+
+  decreases high - low
+
+  if low < high {
+    run_ranks_are_ordered(run, patterns, low, high - 1)
+    run_rank_grows(run, patterns, high)
+  }
 }
 
 proof fn sum_of_ranks_grows(runs: [Run], patterns: [Pattern], number: Int) {
@@ -54,18 +69,50 @@ internal proof fn Runs.ranks_count(self, low: Int, high: Int) {
   }
 }
 
+proof fn Runs.rank_is_within_size(self, number: Int) {
+  claim 0 <= @rank(number) <= @size
+
+  prove every run in @runs {
+    0 <= run.rank(@patterns, number) <= run.rank(@patterns, run.last)
+  } by {
+    run_ranks_are_ordered(run, @patterns, run.first - 1, number)
+    run_ranks_are_ordered(run, @patterns, number, run.last)
+  }
+}
+
+proof fn Runs.totals_are_ordered(self) {
+  claim every j, total in @totals {
+    every i in 0..j { @totals[i] <= total }
+  }
+
+  prove every run in @runs { run.rank(@patterns, run.last) >= 0 } by {
+    run_ranks_are_ordered(run, @patterns, run.first - 1, run.last)
+  }
+}
+
 // Ranks rise with the numbers, and rise strictly at each number that the set has.
 internal proof fn Runs.ranks_are_ordered(self, number: Int) {
   claim 0 <= @rank(number) <= @size
   claim every other: Int {
     if other <= number { @rank(other) <= @rank(number) }
+  } by {
+    if other <= number { @ranks_count(other, number) }
   }
 
   claim every other: Int {
-    if @holds(other) { @rank(other) >= 1 }
+    if @holds(other) { 1 <= @rank(other) <= @size }
+  } by {
+    @rank_grows(other)
+    @rank_is_within_size(other - 1)
+    @rank_is_within_size(other)
   }
 
   claim every other: Int {
     if other > number and @holds(other) { @rank(other) > @rank(number) }
+  } by {
+    @rank_grows(other)
+    if other > number { @ranks_count(number, other - 1) }
   }
+
+  @rank_is_within_size(number)
 }
