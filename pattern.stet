@@ -3,6 +3,11 @@
 
 part proofs/pattern
 
+// These keep calls out of a `proved require`, where an importer's proofs don't assume that they
+// return.
+const least = Int.min_value()
+const most = Int.max_value()
+
 internal type Pattern { step: Int, origin: Int, offsets: List<Int> }
   claim @step >= 1 and @offsets.size >= 1
   claim every j, offset in @offsets {
@@ -44,7 +49,7 @@ internal fn Pattern.index_above(self, number: Int) -> i128 {
 }
 
 fn Pattern.index_past(self, distance: i128) -> i128 {
-  proved require distance.abs() <= 1 << 64
+  proved require -(1 << 64) <= distance <= 1 << 64
   claim result == @rank(@origin + distance)
 
   into_repeat = distance.floor_mod(@step)
@@ -54,18 +59,19 @@ fn Pattern.index_past(self, distance: i128) -> i128 {
 
 // Returns the value at an index. It has to be one of those that fit in an Int.
 internal fn Pattern.at(self, index: i128) -> Int {
-  proved require @rank(Int.min_value() - 1) <= index < @rank(Int.max_value())
+  proved require @rank(least - 1) <= index < @rank(most)
   claim @holds(result) and @rank(result) == index + 1
 
   repeats = index.floor_div(@offsets.size)
-  offset = @offsets[Int(index.floor_mod(@offsets.size))]
+  position = Int(index.floor_mod(@offsets.size))
+  offset = @offsets[position]
   spec value = @origin + repeats * @step + offset
-  prove @offsets.count(other => other <= offset) == index.floor_mod(@offsets.size) + 1
+  prove @offsets.count(other => other <= offset) == position + 1
   prove @holds(value) and @rank(value) == index + 1 by { @rank_in_repeat(repeats, offset) }
-  prove Int.min_value() <= value <= Int.max_value() by {
+  prove least <= value <= most by {
     @rank_grows(value)
-    @ranks_are_ordered(value, Int.min_value() - 1)
-    @ranks_are_ordered(Int.max_value(), value - 1)
+    @ranks_are_ordered(value, least - 1)
+    @ranks_are_ordered(most, value - 1)
   }
 
   Int(@origin + repeats * @step + offset)

@@ -29,9 +29,11 @@ fn report(take rules: Rules, number: Int, other: Int) -> Text {
 
 fn main() -> u8 {
   numbers = Env.args().filter_map(argument => argument.to_int())
-  [from, step, origin, through, extra, low, high, number, other] = numbers else return 2
+  [from, step, origin, through, extra, low, high, number, other, ..] = numbers else return 2
+  var band = Band { from, step, origin }
+  if numbers.size > 9 { band.offsets = numbers[9..] }
   rules = Rules {
-    bands: [Band { from, step, origin }],
+    bands: [band],
     through,
     extras: [extra],
     forbidden: [Stretch { from: low, through: high }],
@@ -55,3 +57,12 @@ stet release
 answer=$(out/main 0 5 0 30 6 10 15 0 3)
 echo "$answer"
 test "$answer" = "arrived(20) [0, 5, 5, 5] 5 false 1"
+
+# With the offsets 0 and 3, it allows 0, 3, 5, 6, 8, 18, 20 and so on.
+answer=$(out/main 0 5 0 30 6 10 15 0 5 0 3)
+echo "$answer"
+test "$answer" = "arrived(18) [5, 5, 5, 5] 5 true 3"
+
+answer=$(out/main 0 5 0 30 6 10 15 0 5 3 0)
+echo "$answer"
+test "$answer" = "bands[0].offsets[1] has to be above the offset before it"
