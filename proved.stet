@@ -3,7 +3,7 @@
 // This covers all of the package, including a call that's added without `claim terminates`.
 must terminate
 
-import ./step_bands { Direction, Scale }
+import ./step_bands { Band, Direction, Scale }
 
 pub proof fn snapping_leaves_an_allowed_value(scale: Scale, value: Int, direction: Direction) {
   require scale.allows(value)
@@ -74,4 +74,64 @@ pub proof fn a_step_skips_no_value(scale: Scale, start: Int, other: Int) {
 
   scale.ranks_count_steps(start)
   scale.ranks_count_steps(other)
+}
+
+// The harm that mustn't happen: a pattern answers differently from a list of all of its values.
+pub proof fn listing_the_values_changes_no_snap(
+  scale: Scale,
+  listed: Scale,
+  number: Int,
+  direction: Direction,
+) {
+  require lists_the_values(listed, scale)
+
+  claim scale.allows(number) == listed.allows(number)
+  claim scale.snap(number, direction) == listed.snap(number, direction)
+}
+
+pub proof fn listing_the_values_changes_no_count(
+  scale: Scale,
+  listed: Scale,
+  from: Int,
+  through: Int,
+) {
+  require lists_the_values(listed, scale)
+
+  claim scale.count(from, through) == listed.count(from, through)
+}
+
+pub proof fn listing_the_values_changes_no_move(
+  scale: Scale,
+  listed: Scale,
+  start: Int,
+  steps: Int,
+) {
+  require lists_the_values(listed, scale), scale.allows(start)
+
+  claim scale.step(start, steps) == listed.step(start, steps)
+
+  prove every number: Int { scale.rules.allow(number) == listed.rules.allow(number) }
+  prove every end: Int {
+    scale.rules.steps_between(start, end) == listed.rules.steps_between(start, end)
+  }
+
+  scale.ranks_count_steps(start)
+  match scale.step(start, steps) {
+    :arrived(value) => scale.ranks_count_steps(value)
+    :stopped_at_end(end) => scale.ranks_count_steps(end.value)
+  }
+}
+
+// Whether one scale has nothing but extras, which are just the values that another allows.
+pub spec fn lists_the_values(listed: Scale, scale: Scale) -> Bool {
+  listed.rules.bands.size == 0
+    and listed.rules.forbidden.size == 0
+    and every number: Int { listed.rules.extras.has(number) == scale.rules.allow(number) }
+}
+
+// The harm that mustn't happen: rules that were written without offsets change their meaning.
+pub proof fn a_band_without_offsets_is_even(from: Int, step: Int, origin: Int, number: Int) {
+  require step >= 1
+
+  claim Band { from, step, origin }.has_step_at(number) == ((number - origin) % step == 0)
 }
