@@ -33,47 +33,87 @@ Numbers are Ints, and any Int will do. For money or other fractions, count in th
 ## Rules
 | Field | Meaning |
 |-|-|
-| `bands` | From lowest to highest. Each governs the numbers from its `from` up to just below the next band's, and allows those that are a whole number of steps from its `origin`. So `from` itself is allowed only if it's on a step. |
+| `bands` | From lowest to highest. Each governs the numbers from its `from` up to just below the next band's, and allows those that are its `origin`, plus a whole number of steps, plus one of its `offsets`. Those are just `[0]` if you leave them out. So `from` itself may not be allowed. |
 | `through` | The last number that the last band governs. Leave it out for no upper end. |
 | `extras` | Values that are allowed too, even outside the bands. |
 | `forbidden` | Stretches, including both ends, in which nothing is allowed, not even an extra. |
 
 Extras and stretches may come in any order, repeat and overlap.
 
+## Uneven patterns
+Give a band `offsets`, and its `step` becomes the length of one repeat. A saleroom that bids "by 20, 50, 80" repeats those offsets in every 100:
+
+```stet
+import local/step_bands { Band, Rules, Scale }
+
+test "a saleroom's bids" {
+  // Goes by 10 up to 200, then 220, 250, 280, 300, 320 and so on up to 500, and then by 50.
+  bids = Scale(Rules {
+    bands: [
+      Band { from: 100, step: 10, origin: 0 },
+      Band { from: 200, step: 100, origin: 0, offsets: [0, 20, 50, 80] },
+      Band { from: 500, step: 50, origin: 0 },
+    ],
+    through: 1000,
+  })
+
+  expect bids.step(220, 1) == :arrived(250)
+  expect bids.step(190, 6) == :arrived(320)
+  expect bids.snap(235, :nearest_or_down) == 220
+  expect bids.snap(481, :up) == 500
+  expect bids.count(100, 1000) == 33
+  expect bids.band_at(235)?.offsets == [0, 20, 50, 80]
+}
+```
+
+- A pattern runs both ways from the origin, which is on it only if 0 is one of the offsets. There can be any number of them.
+- A band's ends may cut a repeat partway. They never shift or restart the pattern, and nor do extras or forbidden stretches.
+- One step of a move goes to the next allowed value, and not a whole repeat.
+
+Offsets aren't sorted, wrapped or merged for you. These are refused, with bands and positions counted from 0:
+
+| `Problem` | The mistake |
+|-|-|
+| `:offsets_empty(band)` | The list is empty. |
+| `:offset_out_of_range(band, position)` | An offset is below 0, or isn't below the step. |
+| `:offset_out_of_order(band, position)` | An offset isn't above the one before it. |
+
 ## Calls
 | Call | What it does |
 |-|-|
-| `Scale(rules)` | Builds a scale. It fails with a `Problem` if a step is below 1, a band doesn't start above the one before it or starts above `through`, or a stretch ends before it starts. |
-| `band_at(number)` | Returns the band that governs a number, allowed or not, or none outside the bands. |
+| `Scale(rules)` | Builds a scale. It fails with a `Problem` if a step is below 1, a band doesn't start above the one before it or starts above `through`, its offsets have one of the mistakes above, or a stretch ends before it starts. |
+| `band_at(number)` | Returns the band that governs a number, allowed or not, or none outside the bands. It has a copy of its offsets, as they were given. |
 | `allows(number)` | Says whether a number is an allowed value. |
 | `snap(number, direction)` | Returns the closest allowed value `:down` or `:up`, or none if there isn't one that way. `:nearest_or_down` and `:nearest_or_up` look both ways, and differ only on a tie. |
 | `step(start, steps)` | Moves up, or down if `steps` is negative. It returns `:arrived(value)`, or `:stopped_at_end(end)` if the values ran out first. It fails with `NotAllowed` if `start` isn't an allowed value, so snap that first. |
 | `count(from, through)` | Counts the allowed values, including both ends, and is 0 if `from` is above `through`. A `Count` is an i128, since a scale can have 2^64 values. `Int.of(count)` converts it. |
 
-With n bands, extras and stretches in all, the work of building grows as n log n, and that of any other call as log n, however many values it crosses.
+With n bands, offsets, extras and stretches in all, the work of building grows as n log n and its memory as n, however often a pattern repeats or is cut. The work of any other call grows as log n, however many values it crosses, apart from the offsets that `band_at` copies.
 
 ## What's proved
 These hold for every scale and every Int.
-- Rules are refused exactly when they have one of the mistakes above. The `Problem` names a mistake that's really there, in the first faulty band, or else in the first faulty stretch. A band whose step and start are both wrong is reported for its step.
+- Rules are refused exactly when they have one of the mistakes above. The `Problem` names a mistake that's really there, in the first faulty band, or else in the first faulty stretch. Within a band, its step comes first, then its start, and then its first faulty offset. An offset that's both out of range and out of order is reported for its range.
 - `band_at` finds the governing band, and `allows` accepts exactly the values that the rules describe.
 - Snapping returns the closest allowed value in its direction, and none only if there isn't one. It leaves an allowed value unchanged, never reverses the order of two numbers, and never returns a forbidden value.
 - A move is refused exactly when its start isn't allowed, and the refusal names that start.
 - A move from an allowed value takes exactly the steps that were asked for, or else stops at the highest or lowest value and says how many it took. It never skips an allowed value, or lands on a forbidden one.
 - Stepping back by the steps that were taken returns to the start. That leaves out a move that takes all of 2^63 steps down, since the count for the way back isn't an Int.
 - A count equals what you'd get by trying every number in the range.
+- A scale with patterns has the same allowed values, snaps, moves and counts as one that lists all of its values as extras.
+- A band that's written without offsets has just the values that are a whole number of steps from its origin.
 - Each of the calls above finishes, and nothing overflows or panics.
-- Building goes along the scale once, in at most 2 n + 2 pieces, however the extras and stretches repeat or overlap. It stores at most one evenly spaced run for each piece, however many values there are.
+- Building goes along the scale once, in at most 2 n + 2 pieces, however the extras and stretches repeat or overlap. Here n leaves out the offsets, which add no pieces. It stores at most one run of values for each piece, however many values there are.
 
 ### Where the proofs stop
-- No limit on a call's time is proved. The count of pieces leaves out the checking and sorting that come first, and the work that's done for each piece.
+- No limit on a call's time is proved. The count of pieces leaves out the checking and sorting that come first, and the work that's done for each piece. The count of runs leaves out the offsets, which are stored beside them.
 - The proofs assume the claims of Stet's standard library, and that memory doesn't run out.
 - `stet prove` reports some claims as proved "for calls that return". Those are all on internal helpers. Each public call is proved to finish without a panic, along with every helper that it calls.
 
 ## What's only tested
 - The wording of failures.
-- Speed: that building takes n log n, and that a call is quick however far apart its numbers are. test/large.stet tries a million each of bands, extras and stretches. test/large_overlaps.stet tries a million stretches that are identical, nested, staggered or inside a long one, with extras that repeat or are forbidden.
+- Speed: that building takes n log n, and that a call is quick however far apart its numbers are. test/large.stet tries a million each of bands, extras and stretches. test/large_overlaps.stet tries a million stretches that are identical, nested, staggered or inside a long one, with extras that repeat or are forbidden. test/large_patterns.stet tries a million short patterns, and one of 4 million offsets that a million stretches cut, which wouldn't fit in memory if each piece had a copy.
 - That the claims' own definitions, such as that of an allowed value, say what this page does. tests/model.tests compares each call on a scale with a slow, plain version that doesn't use them.
 - That a program which says `must not panic` and `must terminate` can be released with this package. test/strict_importer.sh releases one that makes every call.
-- The example above, and the demo.
+- The examples above, and the demo.
 
 No rule relies on a check at run time, other than the refusals that are listed under Calls.

@@ -1,7 +1,7 @@
 part of layout
 
-// An edge is a number at which the rules can end a piece, since the next may follow another
-// pattern.
+// An edge is a number at which the rules can end a piece, since the next may have another
+// fill.
 spec fn is_edge(rules: Rules, number: Int) -> Bool {
   number == rules.through
     or (any band in rules.bands { number == band.from - 1 })
