@@ -30,7 +30,6 @@ internal fn Pattern.new(step: Int, origin: Int, take offsets: List<Int>) -> Patt
 internal fn Pattern.has(self, number: Int) -> Bool {
   claim result == @holds(number)
 
-  proof @rank_grows(number)
   @index_from(number) < @index_above(number)
 }
 

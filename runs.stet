@@ -134,7 +134,6 @@ internal fn Runs.push(edit self, run: Run) {
     @holds(number) == ((old self).holds(number) or run.holds(@patterns, number))
   }
 
-  prove every earlier in @runs { @holds(earlier.last) }
   proof run_ranks_are_ordered(run, @patterns, run.first - 1, run.last)
   @runs.push(run)
   @totals.push(@size)
@@ -203,7 +202,6 @@ internal fn Runs.ceiling(self, number: Int) -> Int? {
   count = @count_below(number)
   if count == @size { return none }
   found = @at(count)
-  proof @rank_grows(found)
   proof @ranks_are_ordered(found - 1)
   found
 }
@@ -216,9 +214,7 @@ internal fn Runs.at(self, index: i128) -> Int {
   proof @totals_are_ordered()
   i = @totals.partition_point(total => total <= index) - 1
   run = @runs[i]
-  prove size_of(@runs[..i + 1], @patterns) == @totals[i] + run.rank(@patterns, run.last)
-  prove index < size_of(@runs[..i + 1], @patterns) by { cases i + 1 == @runs.size }
-  prove index - @totals[i] < run.rank(@patterns, run.last)
+  prove index < size_of(@runs[..i + 1], @patterns)
   number = run.at(@patterns, index - @totals[i])
   proof rank_at(@runs, @patterns, i + 1, number)
   number

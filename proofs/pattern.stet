@@ -8,20 +8,6 @@ proof fn Pattern.rank_in_repeat(self, repeats: Int, into_repeat: Int) {
 
   claim @holds(number) == @offsets.has(into_repeat)
   claim @rank(number) == repeats * @offsets.size + @offsets.count(offset => offset <= into_repeat)
-
-  prove (number - @origin).floor_div(@step) == repeats
-  prove (number - @origin).floor_mod(@step) == into_repeat
-}
-
-proof fn count_of_offsets_grows(offsets: [Int], number: Int) {
-  require every j, offset in offsets {
-    every i in 0..j { offsets[i] < offset }
-  }
-
-  claim offsets.count(offset => offset <= number)
-    == offsets.count(offset => offset <= number - 1) + Int(offsets.has(number))
-
-  if offsets.size > 0 { count_of_offsets_grows(offsets[..offsets.size - 1], number) }
 }
 
 internal proof fn Pattern.rank_grows(self, number: Int) {
@@ -29,10 +15,10 @@ internal proof fn Pattern.rank_grows(self, number: Int) {
 
   repeats = (number - @origin).floor_div(@step)
   into_repeat = (number - @origin).floor_mod(@step)
-  count_of_offsets_grows(@offsets, into_repeat)
+
+  // The number before is the last of the previous repeat, or else in the same one.
   if into_repeat == 0 {
     @rank_in_repeat(repeats - 1, @step - 1)
-    prove @offsets.count(offset => offset <= @step - 1) == @offsets.size
     prove @offsets.count(offset => offset <= into_repeat - 1) == 0
   } else {
     @rank_in_repeat(repeats, into_repeat - 1)
@@ -64,7 +50,4 @@ internal proof fn Pattern.ranks_in_range(self, from: Int, through: Int) {
     @ranks_are_ordered(value, through)
     @ranks_are_ordered(through, value - 1)
   }
-
-  @ranks_are_ordered(Int.min_value() - 1, from - 1)
-  @ranks_are_ordered(through, Int.max_value())
 }

@@ -74,9 +74,6 @@ proof fn Runs.rank_is_within_size(self, number: Int) {
 
   prove every run in @runs {
     0 <= run.rank(@patterns, number) <= run.rank(@patterns, run.last)
-  } by {
-    run_ranks_are_ordered(run, @patterns, run.first - 1, number)
-    run_ranks_are_ordered(run, @patterns, number, run.last)
   }
 }
 
@@ -85,9 +82,7 @@ proof fn Runs.totals_are_ordered(self) {
     every i in 0..j { @totals[i] <= total }
   }
 
-  prove every run in @runs { run.rank(@patterns, run.last) >= 0 } by {
-    run_ranks_are_ordered(run, @patterns, run.first - 1, run.last)
-  }
+  prove every run in @runs { run.rank(@patterns, run.last) >= 0 }
 }
 
 // Ranks rise with the numbers, and rise strictly at each number that the set has.
@@ -104,15 +99,11 @@ internal proof fn Runs.ranks_are_ordered(self, number: Int) {
   } by {
     @rank_grows(other)
     @rank_is_within_size(other - 1)
-    @rank_is_within_size(other)
   }
 
   claim every other: Int {
     if other > number and @holds(other) { @rank(other) > @rank(number) }
   } by {
-    @rank_grows(other)
     if other > number { @ranks_count(number, other - 1) }
   }
-
-  @rank_is_within_size(number)
 }
