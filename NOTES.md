@@ -22,3 +22,4 @@ None.
 - A count includes both ends, and is 0 if they're reversed.
 - A move's number of steps is an Int. So on a scale with 2^63 values or more, a count may not fit in one move, and a move of exactly 2^63 steps down takes two moves to undo.
 - A scale may have no bands, or allow nothing at all. On one that allows nothing, every snap is none and every count is 0.
+- A band prints as it would be written, and leaves out its offsets if they're just 0.

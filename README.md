@@ -110,7 +110,7 @@ These hold for every scale and every Int.
 - `stet prove` reports some claims as proved "for calls that return". Those are all on internal helpers. Each public call is proved to finish without a panic, along with every helper that it calls.
 
 ## What's only tested
-- The wording of failures.
+- The wording of failures, and how a band prints.
 - Speed: that building takes n log n, and that a call is quick however far apart its numbers are. test/large.stet tries a million each of bands, extras and stretches. test/large_overlaps.stet tries a million stretches that are identical, nested, staggered or inside a long one, with extras that repeat or are forbidden. test/large_patterns.stet tries a million short patterns, and one of 4 million offsets that a million stretches cut, which wouldn't fit in memory if each piece had a copy.
 - That the claims' own definitions, such as that of an allowed value, say what this page does. tests/model.tests compares each call on a scale with a slow, plain version that doesn't use them.
 - That a program which says `must not panic` and `must terminate` can be released with this package. test/strict_importer.sh releases one that makes every call.
