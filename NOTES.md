@@ -1,7 +1,7 @@
 # Notes
 
 ## Open questions about the spec
-None.
+- **Does an importer need to print a whole band, as `"{band}"`?** We say no, so they print its fields. Stet refuses that for a package's record that holds a list, as Band does. The alternative is to give Band its own text, but then importers could only save one in the formats that this package names.
 
 ## Rules that must always hold
 1. The allowed values are exactly those that my bands and extras give, less what I forbade. I'm never handed any other.
@@ -22,4 +22,3 @@ None.
 - A count includes both ends, and is 0 if they're reversed.
 - A move's number of steps is an Int. So on a scale with 2^63 values or more, a count may not fit in one move, and a move of exactly 2^63 steps down takes two moves to undo.
 - A scale may have no bands, or allow nothing at all. On one that allows nothing, every snap is none and every count is 0.
-- A band prints as it would be written, and leaves out its offsets if they're just 0.

@@ -69,6 +69,7 @@ test "a saleroom's bids" {
 - A pattern runs both ways from the origin, which is on it only if 0 is one of the offsets. There can be any number of them.
 - A band's ends may cut a repeat partway. They never shift or restart the pattern, and nor do extras or forbidden stretches.
 - One step of a move goes to the next allowed value, and not a whole repeat.
+- To print a band, print its fields. Stet refuses `"{band}"` for a package's record that holds a list.
 
 Offsets aren't sorted, wrapped or merged for you. These are refused, with bands and positions counted from 0:
 
@@ -110,10 +111,11 @@ These hold for every scale and every Int.
 - `stet prove` reports some claims as proved "for calls that return". Those are all on internal helpers. Each public call is proved to finish without a panic, along with every helper that it calls.
 
 ## What's only tested
-- The wording of failures, and how a band prints.
+- The wording of failures.
 - Speed: that building takes n log n, and that a call is quick however far apart its numbers are. test/large.stet tries a million each of bands, extras and stretches. test/large_overlaps.stet tries a million stretches that are identical, nested, staggered or inside a long one, with extras that repeat or are forbidden. test/large_patterns.stet tries a million short patterns, and one of 4 million offsets that a million stretches cut, which wouldn't fit in memory if each piece had a copy.
 - That the claims' own definitions, such as that of an allowed value, say what this page does. tests/model.tests compares each call on a scale with a slow, plain version that doesn't use them.
 - That a program which says `must not panic` and `must terminate` can be released with this package. test/strict_importer.sh releases one that makes every call.
+- That rules which an importer saved without offsets, as JSON or bytes, still open.
 - The examples above, and the demo.
 
 No rule relies on a check at run time, other than the refusals that are listed under Calls.

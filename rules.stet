@@ -11,14 +11,6 @@ pub data Band {
   offsets: List<Int> = [0],
 }
 
-// Without this, an importer couldn't print a band, since it holds a list.
-pub Band is Shown {
-  fn text(self) -> Text {
-    offsets = if @offsets == [0] { "" } else { ", offsets: {@offsets}" }
-    "Band \{ from: {@from}, step: {@step}, origin: {@origin}{offsets} }"
-  }
-}
-
 // Both ends are part of the stretch.
 pub data Stretch { from: Int, through: Int }
 

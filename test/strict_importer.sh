@@ -32,7 +32,6 @@ fn main() -> u8 {
   [from, step, origin, through, extra, low, high, number, other, ..] = numbers else return 2
   var band = Band { from, step, origin }
   if numbers.size > 9 { band.offsets = numbers[9..] }
-  Log.line("{band}")  // An importer has to be able to print a band.
   rules = Rules {
     bands: [band],
     through,

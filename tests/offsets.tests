@@ -40,11 +40,6 @@ test "the governing band has the offsets that it was given, or else just 0" {
   expect bids.band_at(199) == band(100, 10, [0])
 }
 
-test "a band prints as it would be written" {
-  expect "{Band { from: 1, step: 2, origin: -3 }}" == `Band { from: 1, step: 2, origin: -3 }`
-  expect "{band(1, 12, [0, 4])}" == `Band { from: 1, step: 12, origin: 0, offsets: [0, 4] }`
-}
-
 test "extras and forbidden stretches don't shift a pattern, and an extra on it counts once" {
   bids = Scale(Rules {
     ..bid_table(),
