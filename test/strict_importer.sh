@@ -56,12 +56,12 @@ stet release
 # The scale allows 0, 5, 6, 20, 25 and 30.
 answer=$(out/main 0 5 0 30 6 10 15 0 3)
 echo "$answer"
-test "$answer" = "arrived(20) [0, 5, 5, 5] 5 false 1"
+test "$answer" = "arrived(20) [0, 5, 5, 5, 0] 5 false 1"
 
 # With the offsets 0 and 3, it allows 0, 3, 5, 6, 8, 18, 20 and so on.
 answer=$(out/main 0 5 0 30 6 10 15 0 5 0 3)
 echo "$answer"
-test "$answer" = "arrived(18) [5, 5, 5, 5] 5 true 3"
+test "$answer" = "arrived(18) [5, 5, 5, 5, 5] 5 true 3"
 
 answer=$(out/main 0 5 0 30 6 10 15 0 5 3 0)
 echo "$answer"

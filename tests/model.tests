@@ -97,7 +97,23 @@ fn snapped(values: [Int], number: Int, direction: Direction) -> Int? {
     :up => values.first_where(value => value >= number)
     :nearest_or_down => values.min_by(value => ((i128(value) - number).abs(), i128(value)))
     :nearest_or_up => values.min_by(value => ((i128(value) - number).abs(), -i128(value)))
+    :toward_zero => if reverses_an_order(values, number) { none } else { by_sign(values, number) }
   }
+}
+
+fn by_sign(values: [Int], number: Int) -> Int? {
+  if number > 0 { return values.last_where(value => value <= number) }
+  if number < 0 { return values.first_where(value => value >= number) }
+  values.first_where(value => value == 0)
+}
+
+// Whether snapping by sign would put a number out of order with any of those around zero.
+fn reverses_an_order(values: [Int], number: Int) -> Bool {
+  List.filled_by(width, offset => Place.middle.start + offset).any(other => {
+    by_sign(values, min(number, other)) is some(a)
+      and by_sign(values, max(number, other)) is some(b)
+      and a > b
+  })
 }
 
 test "snapping matches the model" (sketch: Sketch, anywhere: Int) {
@@ -107,6 +123,18 @@ test "snapping matches the model" (sketch: Sketch, anywhere: Int) {
     for direction in Direction.all {
       expect scale.snap(number, direction) == snapped(values, number, direction)
     }
+  }
+}
+
+test "snapping toward zero matches the model, whichever of -3 to 3 are allowed" {
+  var values = List<Int>()
+  for value in -3..=3 {
+    if each(false, true) { values.push(value) }
+  }
+
+  scale = Scale(Rules { bands: [], extras: values })
+  for number in -4..=4 {
+    expect scale.snap(number, :toward_zero) == snapped(values, number, :toward_zero)
   }
 }
 
