@@ -26,6 +26,43 @@ pub proof fn snapping_avoids_what_is_forbidden(scale: Scale, number: Int, direct
   }
 }
 
+// Snapping toward zero goes by the sign, except where that would reverse the order of two numbers.
+pub proof fn toward_zero_goes_by_sign_unless_that_reverses(scale: Scale, number: Int) {
+  claim scale.snap(number, :toward_zero)
+    == if number == 0 {
+      if scale.allows(0) { some(0) } else { none }
+    } else if number > 0 {
+      if would_change_places(scale, -1, number) { none } else { scale.snap(number, :down) }
+    } else {
+      if would_change_places(scale, number, 1) { none } else { scale.snap(number, :up) }
+    }
+}
+
+// Whether snapping a low number up would take it above where a high one snaps down to.
+pub spec fn would_change_places(scale: Scale, low: Int, high: Int) -> Bool {
+  scale.snap(low, :up) is some(a) and scale.snap(high, :down) is some(b) and a > b
+}
+
+// The lowest Int is left out, since its negative isn't an Int.
+pub proof fn toward_zero_is_mirrored_if_the_values_are(scale: Scale, number: Int) {
+  require number != Int.min_value()
+  require every value: Int { scale.rules.allow(value) == scale.rules.allow(-value) }
+
+  claim match scale.snap(number, :toward_zero) {
+    some(value) => scale.snap(-number, :toward_zero) is some(mirrored) and mirrored == -value
+    none => scale.snap(-number, :toward_zero) is none
+  }
+}
+
+// The harm that mustn't happen: a request that's cut back grows, or a sale becomes a purchase. It's
+// ruled out if any value lies from zero through the number. NOTES.md asks about the other cases.
+pub proof fn toward_zero_only_cuts_back(scale: Scale, number: Int, other: Int) {
+  require scale.allows(other), min(number, 0) <= other <= max(number, 0)
+
+  claim scale.snap(number, :toward_zero) is some(value)
+    and min(number, 0) <= value <= max(number, 0)
+}
+
 // With a negative count, this also covers stepping down and then up. Only a move that takes all of
 // 2^63 steps down is left out, since the count for the way back isn't an Int.
 pub proof fn stepping_back_returns(scale: Scale, start: Int, steps: Int) {

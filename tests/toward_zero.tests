@@ -71,3 +71,10 @@ test "a number snaps across zero if none crosses the other way" {
   expect cut_back(just([-5, 1]), -3) == 1
   expect cut_back(just([-1, 5]), 3) == -1
 }
+
+type Magnitude = Int where it >= 0
+
+test "mirrored values give mirrored snaps" (magnitudes: List<Magnitude>, number: Magnitude) {
+  rules = just(magnitudes.map(value => Int(value)) + magnitudes.map(value => -value))
+  expect cut_back(rules, -number) == cut_back(rules, number).map(value => -value)
+}
