@@ -79,13 +79,42 @@ Offsets aren't sorted, wrapped or merged for you. These are refused, with bands 
 | `:offset_out_of_range(band, position)` | An offset is below 0, or isn't below the step. |
 | `:offset_out_of_order(band, position)` | An offset isn't above the one before it. |
 
+## Both sides of zero
+`:toward_zero` snaps a number above zero down, and one below zero up:
+
+```stet
+import local/step_bands { Band, Rules, Scale }
+
+test "a trim dial" {
+  // Goes by 5 from -20 to 20, and by 10 from there out to -100 and 100.
+  dial = Scale(Rules {
+    bands: [
+      Band { from: -100, step: 10, origin: 0 },
+      Band { from: -20, step: 5, origin: 0 },
+      Band { from: 20, step: 10, origin: 0 },
+    ],
+    through: 100,
+  })
+
+  expect dial.snap(27, :toward_zero) == 20
+  expect dial.snap(-27, :toward_zero) == -20
+  expect dial.snap(-4, :toward_zero) == 0
+  expect dial.snap(-250, :toward_zero) == -100
+}
+```
+
+Take care on a scale that doesn't allow 0:
+- Zero itself gives none.
+- A snap can cross zero. On a scale from 10 through 50, -7 snaps up to 10.
+- Snapping never reverses the order of two numbers, so where numbers would cross from both sides, they give none. That's in a gap between two allowed values that holds all of -1, 0 and 1. If you forbid 0 on this dial, -4 through 4 give none, since -3 would otherwise go to 5, and 3 to -5.
+
 ## Calls
 | Call | What it does |
 |-|-|
 | `Scale(rules)` | Builds a scale. It fails with a `Problem` if a step is below 1, a band doesn't start above the one before it or starts above `through`, its offsets have one of the mistakes above, or a stretch ends before it starts. |
 | `band_at(number)` | Returns the band that governs a number, allowed or not, or none outside the bands. It has a copy of its offsets, as they were given. |
 | `allows(number)` | Says whether a number is an allowed value. |
-| `snap(number, direction)` | Returns the closest allowed value `:down` or `:up`, or none if there isn't one that way. `:nearest_or_down` and `:nearest_or_up` look both ways, and differ only on a tie. |
+| `snap(number, direction)` | Returns the closest allowed value `:down` or `:up`, or none if there isn't one that way. `:nearest_or_down` and `:nearest_or_up` look both ways, and differ only on a tie. `:toward_zero` goes down from above zero and up from below it, as described above. |
 | `step(start, steps)` | Moves up, or down if `steps` is negative. It returns `:arrived(value)`, or `:stopped_at_end(end)` if the values ran out first. It fails with `NotAllowed` if `start` isn't an allowed value, so snap that first. |
 | `count(from, through)` | Counts the allowed values, including both ends, and is 0 if `from` is above `through`. A `Count` is an i128, since a scale can have 2^64 values. `Int.of(count)` converts it. |
 
@@ -95,7 +124,10 @@ With n bands, offsets, extras and stretches in all, the work of building grows a
 These hold for every scale and every Int.
 - Rules are refused exactly when they have one of the mistakes above. The `Problem` names a mistake that's really there, in the first faulty band, or else in the first faulty stretch. Within a band, its step comes first, then its start, and then its first faulty offset. An offset that's both out of range and out of order is reported for its range.
 - `band_at` finds the governing band, and `allows` accepts exactly the values that the rules describe.
-- Snapping returns the closest allowed value in its direction, and none only if there isn't one. It leaves an allowed value unchanged, never reverses the order of two numbers, and never returns a forbidden value.
+- Snapping returns the closest allowed value in its direction, and none only if there isn't one, apart from `:toward_zero` in the gap above. In all five directions, it leaves an allowed value unchanged, never reverses the order of two numbers, and never returns a forbidden value.
+- `:toward_zero` answers as `:down` does above zero and as `:up` does below it, except that it gives none where those answers would reverse two numbers. Zero stays if it's allowed, and otherwise gives none.
+- If any allowed value lies from zero through a number, `:toward_zero` gives one that does. So on a scale that allows 0, it always gives a value, and never crosses zero or moves away from it.
+- If a scale's values mirror each other around zero, a number and its negative snap toward zero to a value and its negative, or both to none. That leaves out the lowest Int, whose negative isn't an Int.
 - A move is refused exactly when its start isn't allowed, and the refusal names that start.
 - A move from an allowed value takes exactly the steps that were asked for, or else stops at the highest or lowest value and says how many it took. It never skips an allowed value, or lands on a forbidden one.
 - Stepping back by the steps that were taken returns to the start. That leaves out a move that takes all of 2^63 steps down, since the count for the way back isn't an Int.
@@ -112,10 +144,10 @@ These hold for every scale and every Int.
 
 ## What's only tested
 - The wording of failures.
-- Speed: that building takes n log n, and that a call is quick however far apart its numbers are. test/large.stet tries a million each of bands, extras and stretches. test/large_overlaps.stet tries a million stretches that are identical, nested, staggered or inside a long one, with extras that repeat or are forbidden. test/large_patterns.stet tries a million short patterns, and one of 4 million offsets that a million stretches cut, which wouldn't fit in memory if each piece had a copy.
+- Speed: that building takes n log n, and that a call is quick however far apart its numbers are. test/large.stet tries a million each of bands, extras and stretches. test/large_overlaps.stet tries a million stretches that are identical, nested, staggered or inside a long one, with extras that repeat or are forbidden. test/large_patterns.stet tries a million short patterns, and one of 4 million offsets that a million stretches cut, which wouldn't fit in memory if each piece had a copy. test/large_dial.stet snaps toward zero in a million bands, half of them in a gap around zero.
 - That the claims' own definitions, such as that of an allowed value, say what this page does. tests/model.tests compares each call on a scale with a slow, plain version that doesn't use them.
 - That a program which says `must not panic` and `must terminate` can be released with this package. test/strict_importer.sh releases one that makes every call.
-- That rules which an importer saved without offsets, as JSON or bytes, still open.
+- That rules which an importer saved without offsets, as JSON or bytes, still open, and so do directions that it saved when there were four.
 - The examples above, and the demo.
 
 No rule relies on a check at run time, other than the refusals that are listed under Calls.

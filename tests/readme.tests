@@ -40,3 +40,20 @@ test "a saleroom's bids" {
   expect bids.count(100, 1000) == 33
   expect bids.band_at(235)?.offsets == [0, 20, 50, 80]
 }
+
+test "a trim dial" {
+  // Goes by 5 from -20 to 20, and by 10 from there out to -100 and 100.
+  dial = Scale(Rules {
+    bands: [
+      Band { from: -100, step: 10, origin: 0 },
+      Band { from: -20, step: 5, origin: 0 },
+      Band { from: 20, step: 10, origin: 0 },
+    ],
+    through: 100,
+  })
+
+  expect dial.snap(27, :toward_zero) == 20
+  expect dial.snap(-27, :toward_zero) == -20
+  expect dial.snap(-4, :toward_zero) == 0
+  expect dial.snap(-250, :toward_zero) == -100
+}
