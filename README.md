@@ -122,23 +122,33 @@ With n bands, offsets, extras and stretches in all, the work of building grows a
 
 ## What's proved
 These hold for every scale and every Int.
-- Rules are refused exactly when they have one of the mistakes above. The `Problem` names a mistake that's really there, in the first faulty band, or else in the first faulty stretch. Within a band, its step comes first, then its start, and then its first faulty offset. An offset that's both out of range and out of order is reported for its range.
+
+Rules and allowed values:
+- Rules are refused exactly when they have one of the mistakes that are listed under Calls.
+- The `Problem` names the first mistake. Bands come before stretches. Within a band, its step comes first, then its start, and then each offset in turn, whose range comes before its order.
 - `band_at` finds the governing band, and `allows` accepts exactly the values that the rules describe.
-- Snapping returns the closest allowed value in its direction, and none only if there isn't one, apart from `:toward_zero` in the gap above. In all five directions, it leaves an allowed value unchanged, never reverses the order of two numbers, and never returns a forbidden value.
+- A band that's written without offsets has just the values that are a whole number of steps from its origin.
+- A scale with patterns has the same allowed values, snaps, moves and counts as one that lists all of its values as extras.
+
+Snapping:
+- In all five directions, a snap only returns allowed values, leaves an allowed value unchanged, and never reverses the order of two numbers.
+- Snapping down, up or to the nearest returns the closest allowed value that way, and none only if there isn't one. A tie goes the way that you chose.
 - `:toward_zero` answers as `:down` does above zero and as `:up` does below it, except that it gives none where those answers would reverse two numbers. Zero stays if it's allowed, and otherwise gives none.
-- If any allowed value lies from zero through a number, `:toward_zero` gives one that does. So on a scale that allows 0, it always gives a value, and never crosses zero or moves away from it.
-- If a scale's values mirror each other around zero, a number and its negative snap toward zero to a value and its negative, or both to none. That leaves out the lowest Int, whose negative isn't an Int.
+- If any allowed value lies from zero through a number, `:toward_zero` gives one that does. So on a scale that allows 0, it always gives a value, and never crosses zero or moves away from it. On other scales it can do both.
+- If the negative of every allowed value is allowed too, a number and its negative snap toward zero to a value and its negative, or both to none. The lowest Int has no negative, so this leaves out that number, and any scale that allows it.
+
+Moving and counting:
 - A move is refused exactly when its start isn't allowed, and the refusal names that start.
 - A move from an allowed value takes exactly the steps that were asked for, or else stops at the highest or lowest value and says how many it took. It never skips an allowed value, or lands on a forbidden one.
 - Stepping back by the steps that were taken returns to the start. That leaves out a move that takes all of 2^63 steps down, since the count for the way back isn't an Int.
 - A count equals what you'd get by trying every number in the range.
-- A scale with patterns has the same allowed values, snaps, moves and counts as one that lists all of its values as extras.
-- A band that's written without offsets has just the values that are a whole number of steps from its origin.
+
+Safety and size:
 - Each of the calls above finishes, and nothing overflows or panics.
-- Building goes along the scale once, in at most 2 n + 2 pieces, however the extras and stretches repeat or overlap. Here n leaves out the offsets, which add no pieces. It stores at most one run of values for each piece, however many values there are.
+- A scale stores its allowed values as ranges, beside its rules and their offsets. However many values there are, it needs at most two ranges for each band, extra and stretch, and two more. Building finds them in one pass along the scale.
 
 ### Where the proofs stop
-- No limit on a call's time is proved. The count of pieces leaves out the checking and sorting that come first, and the work that's done for each piece. The count of runs leaves out the offsets, which are stored beside them.
+- No limit is proved on the time that building or any other call takes, or on memory apart from the number of ranges.
 - The proofs assume the claims of Stet's standard library, and that memory doesn't run out.
 - `stet prove` reports some claims as proved "for calls that return". Those are all on internal helpers. Each public call is proved to finish without a panic, along with every helper that it calls.
 
