@@ -56,7 +56,7 @@ test "zero gives none if it isn't allowed" {
   expect cut_back(each(purchases, sales, just([-1, 1])), 0) is none
 }
 
-test "numbers that would cross zero from both sides, and so change places, give none" {
+test "numbers in a gap around zero give none" {
   rules = Rules { ..dial, forbidden: [Stretch { from: 0, through: 0 }] }
   expect cut_back(rules, each(-4..5)) is none
   expect cut_back(rules, each(5, 6)) == 5
@@ -65,11 +65,31 @@ test "numbers that would cross zero from both sides, and so change places, give 
   expect cut_back(just([least, most]), each(least + 1, -1, 1, most - 1)) is none
 }
 
-test "a number snaps across zero if none crosses the other way" {
-  expect cut_back(purchases, each(-7, least)) == 10
-  expect cut_back(sales, each(7, most)) == -10
-  expect cut_back(just([-5, 1]), -3) == 1
-  expect cut_back(just([-1, 5]), 3) == -1
+test "a sale doesn't snap to a purchase, nor a purchase to a sale" {
+  expect cut_back(purchases, each(-7, -60, least)) is none
+  expect cut_back(sales, each(7, most)) is none
+  expect cut_back(purchases, most) == 50
+  expect Scale(purchases).snap(-7, :up) == 10
+}
+
+test "a value that's just across zero is no answer" {
+  expect cut_back(just([-1, 500]), each(1, 499)) is none
+  expect cut_back(just([-1, 500]), 501) == 500
+  expect cut_back(just([-1, 500]), -9) == -1
+  expect cut_back(just([-5, 1]), -3) is none
+  expect cut_back(just([-5, 1]), -6) == -5
+  expect cut_back(just([-5, 1]), 3) == 1
+  expect cut_back(just([-1, 5]), 3) is none
+}
+
+test "a snap stops at zero, or gives none if zero is forbidden" {
+  rules = Rules { bands: [band(-20, 5)], through: 20 }
+  expect cut_back(rules, each(4, -4)) == 0
+
+  without_zero = Rules { ..rules, forbidden: [Stretch { from: 0, through: 7 }] }
+  expect cut_back(without_zero, each(9, 0, -4)) is none
+  expect cut_back(without_zero, 12) == 10
+  expect cut_back(without_zero, -7) == -5
 }
 
 type Magnitude = Int where it >= 0
