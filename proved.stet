@@ -54,9 +54,15 @@ pub proof fn toward_zero_is_mirrored_if_the_values_are(scale: Scale, number: Int
   }
 }
 
-// The harm that mustn't happen: a request that's cut back grows, or a sale becomes a purchase. It's
-// ruled out if any value lies from zero through the number. NOTES.md asks about the other cases.
-pub proof fn toward_zero_only_cuts_back(scale: Scale, number: Int, other: Int) {
+// The harm that mustn't happen: a request that's cut back grows, or a sale becomes a purchase.
+pub proof fn toward_zero_only_cuts_back(scale: Scale, number: Int) {
+  claim if scale.snap(number, :toward_zero) is some(value) {
+    value.abs() <= number.abs() and (value == 0 or (value < 0) == (number < 0))
+  }
+}
+
+// The harm that mustn't happen: a request gets nothing, though it could have been cut back.
+pub proof fn toward_zero_cuts_back_if_it_can(scale: Scale, number: Int, other: Int) {
   require scale.allows(other), min(number, 0) <= other <= max(number, 0)
 
   claim scale.snap(number, :toward_zero) is some(value)

@@ -97,23 +97,11 @@ fn snapped(values: [Int], number: Int, direction: Direction) -> Int? {
     :up => values.first_where(value => value >= number)
     :nearest_or_down => values.min_by(value => ((i128(value) - number).abs(), i128(value)))
     :nearest_or_up => values.min_by(value => ((i128(value) - number).abs(), -i128(value)))
-    :toward_zero => if reverses_an_order(values, number) { none } else { by_sign(values, number) }
+    :toward_zero => {
+      within = values.filter(value => min(number, 0) <= value <= max(number, 0))
+      within.min_by(value => (i128(value) - number).abs())
+    }
   }
-}
-
-fn by_sign(values: [Int], number: Int) -> Int? {
-  if number > 0 { return values.last_where(value => value <= number) }
-  if number < 0 { return values.first_where(value => value >= number) }
-  values.first_where(value => value == 0)
-}
-
-// Whether snapping by sign would put a number out of order with any of those around zero.
-fn reverses_an_order(values: [Int], number: Int) -> Bool {
-  List.filled_by(width, offset => Place.middle.start + offset).any(other => {
-    by_sign(values, min(number, other)) is some(a)
-      and by_sign(values, max(number, other)) is some(b)
-      and a > b
-  })
 }
 
 test "snapping matches the model" (sketch: Sketch, anywhere: Int) {
