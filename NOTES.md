@@ -1,12 +1,11 @@
 # Notes
 
 ## Open questions about the spec
-- **What should a snap toward zero give where the ticket's rule would reverse two numbers?** If just -5 and 5 are allowed, it would take -3 up to 5, and 3 down to -5, against rule 3. We keep rule 3, so both give none. That applies only in a gap between two allowed values that holds all of -1, 0 and 1.
-- **Should a snap toward zero ever cross zero?** We follow the ticket wherever that keeps the order, so it can if 0 isn't allowed. On a scale from 10 through 50, -7 snaps up to 10, and if just -5 and 1 are allowed, -3 snaps up to 1. That turns a sale into a purchase, which may be larger. The alternative is none for every snap that would cross, which would settle the question above too.
+None.
 
 ## Rules that must always hold
 1. The allowed values are exactly those that my bands and extras give, less what I forbade. I'm never handed any other.
-2. Snapping gives me the closest allowed value in the direction that I chose, so an allowed value stays as it is. Toward zero is down from above zero, up from below it and nowhere from zero itself, and gives none where that would break rule 3.
+2. Snapping gives me the closest allowed value in the direction that I chose, so an allowed value stays as it is. Toward zero, that's the closest one from zero through my number, including both, or none if there isn't one.
 3. Snapping never reverses the order of two numbers.
 4. A move takes exactly the steps that I asked for, with no allowed value skipped, or tells me that an end stopped it.
 5. Stepping up and then down by the same count brings me back, unless I was told of an end.
@@ -15,7 +14,7 @@
 8. A pattern gives exactly the allowed values, snaps, moves and counts that I'd get by listing every one of its values by hand. Nothing that cuts a repeat shifts or restarts it.
 9. A mistyped pattern is refused, and I'm told where its first mistake is. My offsets are never sorted, wrapped or merged.
 10. The time and memory for building follow the size of my rules as written, with each offset counted once, however often a pattern repeats or is cut. Other calls are logarithmic in that size, apart from copying the offsets that they return.
-11. On a scale whose values mirror each other around zero, a number and its negative snap toward zero to a value and its negative, or both to none.
+11. A snap toward zero never crosses zero or moves away from it, on any scale. On a scale whose values mirror each other around zero, a number and its negative snap toward zero to a value and its negative, or both to none.
 
 ## Other rules
 - Forbidden beats extra. To keep one value, forbid the stretches on each side of it.

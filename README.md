@@ -80,7 +80,7 @@ Offsets aren't sorted, wrapped or merged for you. These are refused, with bands 
 | `:offset_out_of_order(band, position)` | An offset isn't above the one before it. |
 
 ## Both sides of zero
-`:toward_zero` snaps a number above zero down, and one below zero up:
+`:toward_zero` gives the closest allowed value that lies from zero through the number, including both:
 
 ```stet
 import local/step_bands { Band, Rules, Scale }
@@ -103,10 +103,7 @@ test "a trim dial" {
 }
 ```
 
-Take care on a scale that doesn't allow 0:
-- Zero itself gives none.
-- A snap can cross zero. On a scale from 10 through 50, -7 snaps up to 10.
-- Snapping never reverses the order of two numbers, so where numbers would cross from both sides, they give none. That's in a gap between two allowed values that holds all of -1, 0 and 1. If you forbid 0 on this dial, -4 through 4 give none, since -3 would otherwise go to 5, and 3 to -5.
+It never crosses zero, so it gives none if there's no such value. On a scale from 10 through 50, both 7 and -7 give none. If you forbid 0 on this dial, so do -4 through 4.
 
 ## Calls
 | Call | What it does |
@@ -114,7 +111,7 @@ Take care on a scale that doesn't allow 0:
 | `Scale(rules)` | Builds a scale. It fails with a `Problem` if a step is below 1, a band doesn't start above the one before it or starts above `through`, its offsets have one of the mistakes above, or a stretch ends before it starts. |
 | `band_at(number)` | Returns the band that governs a number, allowed or not, or none outside the bands. It has a copy of its offsets, as they were given. |
 | `allows(number)` | Says whether a number is an allowed value. |
-| `snap(number, direction)` | Returns the closest allowed value `:down` or `:up`, or none if there isn't one that way. `:nearest_or_down` and `:nearest_or_up` look both ways, and differ only on a tie. `:toward_zero` goes down from above zero and up from below it, as described above. |
+| `snap(number, direction)` | Returns the closest allowed value `:down` or `:up`, or none if there isn't one that way. `:nearest_or_down` and `:nearest_or_up` look both ways, and differ only on a tie. `:toward_zero` only looks from the number as far as zero. |
 | `step(start, steps)` | Moves up, or down if `steps` is negative. It returns `:arrived(value)`, or `:stopped_at_end(end)` if the values ran out first. It fails with `NotAllowed` if `start` isn't an allowed value, so snap that first. |
 | `count(from, through)` | Counts the allowed values, including both ends, and is 0 if `from` is above `through`. A `Count` is an i128, since a scale can have 2^64 values. `Int.of(count)` converts it. |
 
@@ -133,8 +130,7 @@ Rules and allowed values:
 Snapping:
 - In all five directions, a snap only returns allowed values, leaves an allowed value unchanged, and never reverses the order of two numbers.
 - Snapping down, up or to the nearest returns the closest allowed value that way, and none only if there isn't one. A tie goes the way that you chose.
-- `:toward_zero` answers as `:down` does above zero and as `:up` does below it, except that it gives none where those answers would reverse two numbers. Zero stays if it's allowed, and otherwise gives none.
-- If any allowed value lies from zero through a number, `:toward_zero` gives one that does. So on a scale that allows 0, it always gives a value, and never crosses zero or moves away from it. On other scales it can do both.
+- `:toward_zero` returns the closest allowed value from zero through the number, and none only if there isn't one. It never crosses zero or moves away from it.
 - If the negative of every allowed value is allowed too, a number and its negative snap toward zero to a value and its negative, or both to none. The lowest Int has no negative, so this leaves out that number, and any scale that allows it.
 
 Moving and counting:

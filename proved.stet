@@ -26,23 +26,6 @@ pub proof fn snapping_avoids_what_is_forbidden(scale: Scale, number: Int, direct
   }
 }
 
-// Snapping toward zero goes by the sign, except where that would reverse the order of two numbers.
-pub proof fn toward_zero_goes_by_sign_unless_that_reverses(scale: Scale, number: Int) {
-  claim scale.snap(number, :toward_zero)
-    == if number == 0 {
-      if scale.allows(0) { some(0) } else { none }
-    } else if number > 0 {
-      if would_change_places(scale, -1, number) { none } else { scale.snap(number, :down) }
-    } else {
-      if would_change_places(scale, number, 1) { none } else { scale.snap(number, :up) }
-    }
-}
-
-// Whether snapping a low number up would take it above where a high one snaps down to.
-pub spec fn would_change_places(scale: Scale, low: Int, high: Int) -> Bool {
-  scale.snap(low, :up) is some(a) and scale.snap(high, :down) is some(b) and a > b
-}
-
 // The lowest Int is left out, since its negative isn't an Int.
 pub proof fn toward_zero_is_mirrored_if_the_values_are(scale: Scale, number: Int) {
   require number != Int.min_value()

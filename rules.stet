@@ -173,15 +173,6 @@ pub spec fn Rules.steps_between(self, start: Int, end: Int) -> Int {
   if start <= end { passed } else { -passed }
 }
 
-// Whether a number lies in a gap between two allowed values, along with all of -1, 0 and 1.
-pub spec fn Rules.gap_around_zero_has(self, number: Int) -> Bool {
-  low = min(number, -1)
-  high = max(number, 1)
-  every value in low..=high { not @allow(value) }
-    and any value: Int { value < low and @allow(value) }
-    and any value: Int { value > high and @allow(value) }
-}
-
 pub spec fn Rules.forbid(self, number: Int) -> Bool {
   any stretch in @forbidden { stretch.from <= number <= stretch.through }
 }

@@ -20,7 +20,7 @@ pub type Problem = rules.Problem
 pub type Count = runs.Count
 
 // Which way to snap. The two that go to the nearest value differ only halfway between two values.
-// Toward zero is down from above zero, up from below it, and nowhere from zero itself.
+// Toward zero goes as far as zero, and never past it.
 pub type Direction = down | up | nearest_or_down | nearest_or_up | toward_zero
 
 // How a move ended. One that lands exactly on the highest or lowest value has arrived.
@@ -79,15 +79,11 @@ pub fn Scale.allows(self, number: Int) -> Bool {
 }
 
 // Returns the closest allowed value in a direction, which is the number itself if that's allowed.
-// Returns none if there's no allowed value that way, or if snapping toward zero would reverse the
-// order of this number and another.
+// Returns none if there's no allowed value that way.
 pub fn Scale.snap(self, number: Int, direction: Direction) -> Int? {
-  spec would_reverse = direction is :toward_zero and @rules.gap_around_zero_has(number)
-
-  claim if would_reverse { result is none }
   claim if result is some(value) { @rules.allow(value) and direction.leads(number, value) }
   claim every other: Int {
-    if @rules.allow(other) and direction.leads(number, other) and not would_reverse {
+    if @rules.allow(other) and direction.leads(number, other) {
       result is some(value) and (value == other or direction.prefers(number, value, other))
     }
   }
@@ -112,20 +108,9 @@ fn Scale.nearest(self, number: Int, tie_goes_up: Bool) -> Int? {
   if rise < fall or (rise == fall and tie_goes_up) { above } else { below }
 }
 
-// If zero isn't allowed, a number may snap across it. That reverses an order if one on the other
-// side would cross too, and if any there would, so would the one that's next to zero.
 fn Scale.toward_zero(self, number: Int) -> Int? {
-  if number == 0 {
-    return if @allows(0) { 0 } else { none }
-  }
-
-  if number > 0 {
-    below = try @values.floor(number)
-    if below < 0 and @values.ceiling(-1) is some(above) and above > 0 { none } else { below }
-  } else {
-    above = try @values.ceiling(number)
-    if above > 0 and @values.floor(1) is some(below) and below < 0 { none } else { above }
-  }
+  value = try if number >= 0 { @values.floor(number) } else { @values.ceiling(number) }
+  if min(number, 0) <= value <= max(number, 0) { value } else { none }
 }
 
 // Moves up from an allowed value by some number of steps, or down if that's negative. A step goes
@@ -188,9 +173,7 @@ pub spec fn Direction.leads(self, number: Int, value: Int) -> Bool {
     :down => value <= number
     :up => value >= number
     :nearest_or_down | :nearest_or_up => true
-    :toward_zero if number > 0 => value <= number
-    :toward_zero if number < 0 => value >= number
-    :toward_zero => value == 0
+    :toward_zero => 0 <= value <= number or number <= value <= 0
   }
 }
 
