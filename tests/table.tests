@@ -28,3 +28,12 @@ test "a table with a pattern" {
   expect bands == [band]
   expect Scale(Rules { bands }).snap(235, :down) == 220
 }
+
+test "any bands come back from a table as they were, even mistyped ones" (bands: List<Band>) {
+  expect read_bands(write_bands(bands)) == bands
+}
+
+test "a pattern isn't dropped because its column is misspelled" {
+  column = each("offset", "Offsets", " offsets", "")
+  expect read_bands("from,step,origin,{column}\n200,100,0,0 20\n") fails _
+}
