@@ -15,6 +15,7 @@ None.
 9. A mistyped pattern is refused, and I'm told where its first mistake is. My offsets are never sorted, wrapped or merged.
 10. The time and memory for building follow the size of my rules as written, with each offset counted once, however often a pattern repeats or is cut. Other calls are logarithmic in that size, apart from copying the offsets that they return.
 11. A snap toward zero never crosses zero or moves away from it, on any scale. On a scale whose values mirror each other around zero, a number and its negative snap toward zero to a value and its negative, or both to none.
+12. Rules that I save come back equal, pattern included, or I'm refused. A pattern is never dropped to fit a table.
 
 ## Other rules
 - Forbidden beats extra. To keep one value, forbid the stretches on each side of it.
@@ -23,4 +24,4 @@ None.
 - A count includes both ends, and is 0 if they're reversed.
 - A move's number of steps is an Int. So on a scale with 2^63 values or more, a count may not fit in one move, and a move of exactly 2^63 steps down takes two moves to undo.
 - A scale may have no bands, or allow nothing at all. On one that allows nothing, every snap is none and every count is 0.
-- An importer can save its rules in any format. That matters more than printing a whole band, so it prints a band's fields.
+- An importer can save its rules as JSON or bytes, and its bands as CSV through a row type of its own. Saving matters more than printing a whole band, so it prints a band's fields.

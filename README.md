@@ -105,6 +105,68 @@ test "a trim dial" {
 
 It never crosses zero, so it gives none if there's no such value. On a scale from 10 through 50, both 7 and -7 give none. If you forbid 0 on this dial, so do -4 through 4.
 
+## Bands in a CSV table
+A `Band` can't itself be a row, or be flattened into one with `format.Flat`, even if it has no pattern. A cell can't hold its list of offsets, so Stet refuses to build that. Use a row of your own, as here. It reads a table with or without the column `offsets`, and writes that column whenever a band has a pattern:
+
+```stet
+import csv { Csv }
+import local/step_bands { Band, Rules, Scale }
+
+data Row { from: Int, step: Int, origin: Int, offsets: Text = "0" }
+Row is Csv
+
+type TableError = unknown_column(Text) | not_an_offset(Text)
+
+fn read_bands(text: Str) -> List<Band> {
+  // Otherwise a misspelled "offsets" would be skipped, and its patterns lost.
+  for name in csv.named_reader(text, ',').names {
+    if not csv.column_names<Row>().has(name) { fail TableError.unknown_column(name) }
+  }
+
+  rows = csv.decode<Row>(text, ',', csv.RecordOptions { allow_missing: ["offsets"] })
+  rows.map(row => {
+    offsets =
+      row.offsets.words().map(word => word.to_int() else fail TableError.not_an_offset(word))
+    Band { from: row.from, step: row.step, origin: row.origin, offsets }
+  })
+}
+
+fn write_bands(bands: [Band]) -> Text {
+  // The last column is only left out if no band needs it.
+  width = if bands.all(band => band.offsets == [0]) { 3 } else { 4 }
+  var writer = csv.Writer.for_programs(',', line_ending: :lf)
+  writer.write_row(csv.column_names<Row>()[..width])
+  for band in bands {
+    offsets = band.offsets.map(offset => "{offset}").join(" ")
+    cells: List<Text> = ["{band.from}", "{band.step}", "{band.origin}", offsets]
+    writer.write_row(cells[..width])
+  }
+
+  writer.take_text()
+}
+
+test "a table without patterns" {
+  text = "from,step,origin\n10,5,0\n"
+  bands = read_bands(text)
+  expect Scale(Rules { bands }).snap(23, :down) == 20
+  expect write_bands(bands) == text
+}
+
+test "a table with a pattern" {
+  bands: List<Band> = [
+    Band { from: 100, step: 10, origin: 0 },
+    Band { from: 200, step: 100, origin: 0, offsets: [0, 20, 50, 80] },
+  ]
+
+  text = write_bands(bands)
+  expect text == "from,step,origin,offsets\n100,10,0,0\n200,100,0,0 20 50 80\n"
+  expect read_bands(text) == bands
+  expect Scale(Rules { bands: read_bands(text) }).snap(235, :down) == 220
+}
+```
+
+In a table that has that column, a band without a pattern needs a 0 there, since `Scale` refuses a band whose cell was empty. A table holds just the bands, so keep `through`, `extras` and `forbidden` elsewhere.
+
 ## Calls
 | Call | What it does |
 |-|-|
@@ -154,6 +216,7 @@ Safety and size:
 - That the claims' own definitions, such as that of an allowed value, say what this page does. tests/model.tests compares each call on a scale with a slow, plain version that doesn't use them.
 - That a program which says `must not panic` and `must terminate` can be released with this package. test/strict_importer.sh releases one that makes every call.
 - That rules which an importer saved without offsets, as JSON or bytes, still open, and so do directions that it saved when there were four.
+- That bands come back from a table as they were, if it's written and read as above.
 - The examples above, and the demo.
 
 No rule relies on a check at run time, other than the refusals that are listed under Calls.

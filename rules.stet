@@ -3,6 +3,8 @@
 // A band governs the numbers from `from` up to the start of the next band. Among those, it allows
 // the ones that are `origin`, plus a whole number of steps, plus one of `offsets`. The origin may
 // lie outside the band.
+//
+// It has no line for Csv, since one that skipped `offsets` would lose patterns without a word.
 pub data Band {
   from: Int,
   step: Int,
