@@ -217,6 +217,6 @@ Safety and size:
 - That a program which says `must not panic` and `must terminate` can be released with this package. test/strict_importer.sh releases one that makes every call.
 - That rules which an importer saved without offsets, as JSON or bytes, still open, and so do directions that it saved when there were four.
 - That bands come back from a table as they were, if it's written and read as above.
-- The examples above, and the demo.
+- The demo, and the examples above, which test/readme.sh runs as they're shown.
 
 No rule relies on a check at run time, other than the refusals that are listed under Calls.
