@@ -1,9 +1,8 @@
-// An importer may have saved its rules before bands had offsets, or a direction when there were
-// four.
+// Saving rules and directions, and opening those that an importer saved with an earlier version.
 import bytes { Bytes }
 import codec
 import json { Json }
-import step_bands { Band, Direction, Rules }
+import step_bands { Band, Direction, Rules, Scale, Stretch }
 
 data Config { rules: Rules }
 Config is Json, Bytes
@@ -29,4 +28,48 @@ test "directions that were saved before there was a fifth still open" {
   saved = codec.from_hex("818bbe64c0ac84c06348c02b9ec009b1") else panic("that should be hex")
   expect json.decode<Settings>(text) == settings
   expect bytes.try_decode<Settings>(saved) == settings
+}
+
+// Rounds each number in some JSON to a 64-bit float, as JSON.parse does.
+fn through_a_browser(text: Str) -> Text {
+  var rounded = ""
+  for run in text.bytes.chunks_by(byte => byte.is_digit()) {
+    piece = run.utf8() else panic("that should be text")
+    rounded.add(if piece.to_float() is some(number) { number.to_fixed(0) } else { piece })
+  }
+
+  rounded
+}
+
+fn after_a_settings_page(rules: Rules) -> Rules {
+  json.decode_strict<Config>(through_a_browser(json.encode(Config { rules }))).rules
+}
+
+const bids = Rules { bands: [Band { from: 200, step: 100, origin: 0, offsets: [0, 20, 50, 80] }] }
+
+test "rules with no upper end survive a settings page" {
+  rules =
+    each(bids, Rules { ..bids, extras: [7], forbidden: [Stretch { from: 300, through: 320 }] })
+  expect after_a_settings_page(rules) == rules
+  expect Scale(after_a_settings_page(rules)).allows(1_000_000_000_000_000_000)
+}
+
+test "an upper end survives a settings page" {
+  expect after_a_settings_page(Rules { ..bids, through: 1000 }) == Rules { ..bids, through: 1000 }
+}
+
+fn old_json(through: Str) -> Text {
+  band = `{"from":200,"step":100,"origin":0,"offsets":[0,20,50,80]}`
+  `{"rules":{"bands":[` + band + `],"through":` + through + `,"extras":[],"forbidden":[]}}`
+}
+
+test "rules that were saved with the highest Int for no upper end still open" {
+  expect json.decode<Config>(old_json("9223372036854775807")).rules == bids
+}
+
+test "text that a browser has already rounded is refused" {
+  expect json.decode<Config>(old_json("9223372036854776000")) fails json.Error {
+    path: "rules.through",
+    ..,
+  }
 }
