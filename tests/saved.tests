@@ -73,3 +73,40 @@ test "text that a browser has already rounded is refused" {
     ..,
   }
 }
+
+// A browser keeps these exactly, since they're smaller in size than 2^53.
+type SafeInt = Int where -(1 << 53) < it < 1 << 53
+
+// What a user may write, where none is a field that they left out.
+data TypedBand { from: SafeInt, step: SafeInt, origin: SafeInt, offsets: List<SafeInt>? }
+
+data TypedRules {
+  bands: List<TypedBand>,
+  through: SafeInt?,
+  extras: List<SafeInt>,
+  forbidden: List<(SafeInt, SafeInt)>,
+}
+
+test "any rules survive a settings page, if the user's own numbers do" (typed: TypedRules) {
+  var rules = Rules { bands: [] }
+  for written in typed.bands {
+    var band = Band { from: written.from, step: written.step, origin: written.origin }
+    if written.offsets is some(offsets) { band.offsets = offsets.map(offset => Int(offset)) }
+    rules.bands.push(band)
+  }
+
+  if typed.through is some(through) { rules.through = through }
+  for extra in typed.extras { rules.extras.push(extra) }
+  for (from, through) in typed.forbidden { rules.forbidden.push(Stretch { from, through }) }
+  expect after_a_settings_page(rules) == rules
+}
+
+test "any rules and direction come back as they were saved" (rules: Rules, direction: Direction) {
+  config = Config { rules }
+  expect json.decode_strict<Config>(json.encode(config)) == config
+  expect bytes.try_decode<Config>(bytes.encode(config)) == config
+
+  settings = Settings { directions: [direction] }
+  expect json.decode_strict<Settings>(json.encode(settings)) == settings
+  expect bytes.try_decode<Settings>(bytes.encode(settings)) == settings
+}
