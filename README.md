@@ -105,6 +105,12 @@ test "a trim dial" {
 
 It never crosses zero, so it gives none if there's no such value. On a scale from 10 through 50, both 7 and -7 give none. If you forbid 0 on this dial, so do -4 through 4.
 
+## Saving rules
+Rules can be saved as JSON or bytes, inside a record of your own.
+
+- The JSON leaves out `through` if there's no upper end, and `extras` and `forbidden` if they're empty. So rules come back equal from a browser, so long as every number that you wrote is smaller in size than 2^53. It may round a larger one, which then reads back as another number, or is refused if that isn't an Int.
+- Earlier versions wrote `"through":9223372036854775807` for no upper end. That still opens, but is refused if a browser has rounded it. If you recorded your saved types with one of them, run `stet accept` before your next release.
+
 ## Bands in a CSV table
 A `Band` can't itself be a row, or be flattened into one with `format.Flat`, even if it has no pattern. A cell can't hold its list of offsets, so Stet refuses to build that. Use a row of your own, as here. It reads a table with or without the column `offsets`, and writes that column whenever a band has a pattern:
 
@@ -215,7 +221,8 @@ Safety and size:
 - Speed: that building takes n log n, and that a call is quick however far apart its numbers are. test/large.stet tries a million each of bands, extras and stretches. test/large_overlaps.stet tries a million stretches that are identical, nested, staggered or inside a long one, with extras that repeat or are forbidden. test/large_patterns.stet tries a million short patterns, and one of 4 million offsets that a million stretches cut, which wouldn't fit in memory if each piece had a copy. test/large_dial.stet snaps toward zero in a million bands, half of them in a gap around zero.
 - That the claims' own definitions, such as that of an allowed value, say what this page does. tests/model.tests compares each call on a scale with a slow, plain version that doesn't use them.
 - That a program which says `must not panic` and `must terminate` can be released with this package. test/strict_importer.sh releases one that makes every call.
-- That rules which an importer saved without offsets, as JSON or bytes, still open, and so do directions that it saved when there were four.
+- That rules and directions come back equal from JSON and bytes, and rules from a browser too.
+- That rules and directions which an importer saved with an earlier version still open, and that it still builds if it recorded its saved types.
 - That bands come back from a table as they were, if it's written and read as above.
 - The demo, and the examples above, which test/readme.sh runs as they're shown.
 

@@ -1,5 +1,7 @@
 // The description of a scale that a user writes, and what it means.
 
+import json { Json }
+
 // A band governs the numbers from `from` up to the start of the next band. Among those, it allows
 // the ones that are `origin`, plus a whole number of steps, plus one of `offsets`. The origin may
 // lie outside the band.
@@ -26,6 +28,10 @@ pub data Rules {
   // Nothing in these is allowed, not even an extra. They may come in any order, and overlap.
   forbidden: List<Stretch> = [],
 }
+
+// This keeps the default `through` out of JSON, since a browser would round it past the highest
+// Int.
+pub Rules is Json { omits_defaults = true }
 
 // Why some rules were refused. The first number is an index into their `bands` or `forbidden`, and
 // a position is an index into that band's `offsets`.
