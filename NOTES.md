@@ -15,7 +15,8 @@ None.
 9. A mistyped pattern is refused, and I'm told where its first mistake is. My offsets are never sorted, wrapped or merged.
 10. The time and memory for building follow the size of my rules as written, with each offset counted once, however often a pattern repeats or is cut. Other calls are logarithmic in that size, apart from copying the offsets that they return.
 11. A snap toward zero never crosses zero or moves away from it, on any scale. On a scale whose values mirror each other around zero, a number and its negative snap toward zero to a value and its negative, or both to none.
-12. Rules that I save come back equal, pattern included, or I'm refused. A pattern is never dropped to fit a table.
+12. Rules that I save come back equal, pattern included, or I'm refused, if I read them as README.md shows. That holds through a browser too, if every number that I wrote is smaller in size than 2^53. A pattern is never dropped to fit a table.
+13. Rules and directions that I saved with an earlier version still open with the same meaning, and my program still builds if it recorded their types as JSON or bytes.
 
 ## Other rules
 - Forbidden beats extra. To keep one value, forbid the stretches on each side of it.

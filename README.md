@@ -106,8 +106,36 @@ test "a trim dial" {
 It never crosses zero, so it gives none if there's no such value. On a scale from 10 through 50, both 7 and -7 give none. If you forbid 0 on this dial, so do -4 through 4.
 
 ## Saving rules
-Rules can be saved as JSON or bytes, inside a record of your own.
+Rules can be saved as JSON or bytes, inside a record of your own. Read JSON with `json.decode_strict`, which refuses a field that it doesn't know:
 
+```stet
+import json { Json }
+import local/step_bands { Band, Rules, Scale, Stretch }
+
+data Settings { rules: Rules }
+Settings is Json
+
+fn save(rules: Rules) -> Text { json.encode(Settings { rules }) }
+
+fn load(text: Str) -> Rules { json.decode_strict<Settings>(text).rules }
+
+test "saved rules" {
+  rules = Rules {
+    bands: [Band { from: 200, step: 100, origin: 0, offsets: [0, 20, 50, 80] }],
+    forbidden: [Stretch { from: 300, through: 300 }],
+  }
+
+  text = save(rules)
+  expect load(text) == rules
+  expect Scale(load(text)).snap(235, :down) == 220
+  expect not Scale(load(text)).allows(300)
+  expect load(text.replace("offsets", "offset")) fails json.Error { .. }
+  expect load(text.replace("forbidden", "forbiden")) fails json.Error { .. }
+}
+```
+
+- The ordinary ways, `json.decode` and `json.try_decode`, skip an unknown field without warning. So a misspelled `offsets` drops the pattern, `forbidden` allows what you meant to forbid, `through` removes the upper end, and `extras` loses those values.
+- Going back to a build from before offsets isn't safe for saved rules. It drops a pattern in the same way, from JSON or a table, and refuses today's bytes even if they have no pattern.
 - The JSON leaves out `through` if there's no upper end, and `extras` and `forbidden` if they're empty. So rules come back equal from a browser, so long as every number that you wrote is smaller in size than 2^53. It may round a larger one, which then reads back as another number, or is refused if that isn't an Int.
 - Earlier versions wrote `"through":9223372036854775807` for no upper end. That still opens, but is refused if a browser has rounded it. If you recorded your saved types with one of them, run `stet accept` before your next release.
 
@@ -223,6 +251,7 @@ Safety and size:
 - That a program which says `must not panic` and `must terminate` can be released with this package. test/strict_importer.sh releases one that makes every call.
 - That rules and directions come back equal from JSON and bytes, and rules from a browser too.
 - That rules and directions which an importer saved with an earlier version still open, and that it still builds if it recorded its saved types.
+- That a misspelled field is refused, if JSON is read as above.
 - That bands come back from a table as they were, if it's written and read as above.
 - The demo, and the examples above, which test/readme.sh runs as they're shown.
 
