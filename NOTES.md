@@ -17,6 +17,7 @@ None.
 11. A snap toward zero never crosses zero or moves away from it, on any scale. On a scale whose values mirror each other around zero, a number and its negative snap toward zero to a value and its negative, or both to none.
 12. Rules that I save come back equal, pattern included, or I'm refused, if I read them as README.md shows. That holds through a browser too, if every number that I wrote is smaller in size than 2^53. A pattern is never dropped to fit a table.
 13. Rules and directions that I saved with an earlier version still open with the same meaning, and my program still builds if it recorded their types as JSON or bytes.
+14. If I trust a published release, I can assume the claims of its public calls. Only a law that compares several calls is left for me to prove.
 
 ## Other rules
 - Forbidden beats extra. To keep one value, forbid the stretches on each side of it.

@@ -239,6 +239,11 @@ Safety and size:
 - Each of the calls above finishes, and nothing overflows or panics.
 - A scale stores its allowed values as ranges, beside its rules and their offsets. However many values there are, it needs at most two ranges for each band, extra and stretch, and two more. Building finds them in one pass along the scale.
 
+### What an importer can assume
+A program that marks a published release as `trusted` in its package.stet assumes the claims of the calls above, and needn't prove them again.
+
+The laws that compare several calls are proved here, in proved.stet, but an importer that relies on one has to prove it for itself. They are that snapping keeps order, that snaps toward zero are mirrored, that stepping back returns to the start, and that a pattern answers as a list of its values would.
+
 ### Where the proofs stop
 - No limit is proved on the time that building or any other call takes, or on memory apart from the number of ranges.
 - The proofs assume the claims of Stet's standard library, and that memory doesn't run out.
@@ -249,6 +254,7 @@ Safety and size:
 - Speed: that building takes n log n, and that a call is quick however far apart its numbers are. test/large.stet tries a million each of bands, extras and stretches. test/large_overlaps.stet tries a million stretches that are identical, nested, staggered or inside a long one, with extras that repeat or are forbidden. test/large_patterns.stet tries a million short patterns, and one of 4 million offsets that a million stretches cut, which wouldn't fit in memory if each piece had a copy. test/large_dial.stet snaps toward zero in a million bands, half of them in a gap around zero.
 - That the claims' own definitions, such as that of an allowed value, say what this page does. tests/model.tests compares each call on a scale with a slow, plain version that doesn't use them.
 - That a program which says `must not panic` and `must terminate` can be released with this package. test/strict_importer.sh releases one that makes every call.
+- That importers can assume a release's claims. slow/publish.sh checks that, and isn't part of `stet test --scripts`, so run it before you publish.
 - That rules and directions come back equal from JSON and bytes, and rules from a browser too.
 - That rules and directions which an importer saved with an earlier version still open, and that it still builds if it recorded its saved types.
 - That a misspelled field is refused, if JSON is read as above.

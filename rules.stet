@@ -199,3 +199,10 @@ pub spec fn Rules.governs(self, index: Int, number: Int) -> Bool {
     and @bands[index].from <= number <= @through
     and (index == @bands.size - 1 or number < @bands[index + 1].from)
 }
+
+// The harm that mustn't happen: rules that were written without offsets change their meaning.
+pub proof fn a_band_without_offsets_is_even(band: Band, number: Int) {
+  require band.step >= 1, band == Band { from: band.from, step: band.step, origin: band.origin }
+
+  claim band.has_step_at(number) == ((number - band.origin) % band.step == 0)
+}

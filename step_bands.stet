@@ -88,6 +88,23 @@ pub fn Scale.snap(self, number: Int, direction: Direction) -> Int? {
     }
   }
 
+  claim if @rules.allow(number) { result == number }
+
+  // The harm that mustn't happen: whatever else the rules say, nobody is handed a forbidden value.
+  claim if result is some(value) {
+    every stretch in @rules.forbidden { value < stretch.from or value > stretch.through }
+  }
+
+  // Nor may a request that's cut back grow, or a sale become a purchase.
+  claim if direction is :toward_zero and result is some(value) {
+    value.abs() <= number.abs() and (value == 0 or (value < 0) == (number < 0))
+  }
+
+  // Nor may it get nothing, if it could have been cut back.
+  claim every other in min(number, 0)..=max(number, 0) {
+    if direction is :toward_zero and @rules.allow(other) { result is not none }
+  }
+
   claim terminates
   claim never panics
 
@@ -137,6 +154,25 @@ pub fn Scale.step(self, start: Int, steps: Int) -> Move fails NotAllowed {
       steps < end.steps_taken <= 0 and every other: Int {
         if @rules.allow(other) { other >= end.value }
       }
+    }
+  }
+
+  // The harm that mustn't happen: a bid that was raised is no higher, or one that was lowered no
+  // lower.
+  claim if succeeds and result is :arrived(value) {
+    (value > start) == (steps > 0) and (value < start) == (steps < 0)
+  }
+
+  // Nor may a move hand out a forbidden value, even as the end where it stops.
+  claim if succeeds and result is :arrived(value) | :stopped_at_end(End { value, .. }) {
+    every stretch in @rules.forbidden { value < stretch.from or value > stretch.through }
+  }
+
+  // Nor may one step pass over a value that the user could have had.
+  claim every other: Int {
+    if succeeds and @rules.allow(other) {
+      (if steps == 1 and other > start { result is :arrived(next) and next <= other })
+        and (if steps == -1 and other < start { result is :arrived(next) and next >= other })
     }
   }
 

@@ -7,12 +7,15 @@ folder=$(mktemp -d)
 trap 'rm -rf "$folder"' EXIT
 mkdir "$folder/releases"
 
-stet publish "$folder/releases" step_bands 1.0 > "$folder/report" 2>&1 || { cat "$folder/report"; exit 1; }
-cat "$folder/report"
+# Publishing writes package.proved beside the source, so this publishes a copy.
+cp -R . "$folder/step_bands"
+cd "$folder/step_bands"
+stet publish ../releases step_bands 1.0 2>&1 | tee ../report
+grep -q "^publish: passed" ../report
 
-if grep -q not-assumed "$folder/report"; then
+if grep -q not-assumed ../report; then
   echo "FAILED: importers can't assume the claims that are named above"
   exit 1
 fi
 
-grep -q "Programs that trust step_bands will assume" "$folder/report"
+grep -q "Programs that trust step_bands will assume its claims" ../report
