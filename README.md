@@ -36,7 +36,7 @@ Numbers are Ints, and any Int will do. For money or other fractions, count in th
 | `bands` | From lowest to highest. Each governs the numbers from its `from` up to just below the next band's, and allows those that are its `origin`, plus a whole number of steps, plus one of its `offsets`. Those are just `[0]` if you leave them out. So `from` itself may not be allowed. |
 | `through` | The last number that the last band governs. Leave it out for no upper end. |
 | `extras` | Values that are allowed too, even outside the bands. |
-| `forbidden` | Stretches, including both ends, in which nothing is allowed, not even an extra. |
+| `forbidden` | Stretches, including both ends, in which nothing is allowed, not even an extra. To keep one value, forbid the stretches on each side of it. |
 
 Extras and stretches may come in any order, repeat and overlap.
 
