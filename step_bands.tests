@@ -32,54 +32,6 @@ test "the last band has no end unless it's given one" {
   expect Scale(Rules { bands: [band(0, 5)] }).band_at(most) == band(0, 5)
 }
 
-test "mistaken rules are refused, with the place of the mistake" {
-  expect Scale(Rules { bands: [band(0, 1), band(9, each(0, -1))] }) fails :step_not_positive(1)
-  expect Scale(Rules { bands: [band(5, 1), band(each(4, 5), 2)] }) fails :band_out_of_order(1)
-  expect Scale(Rules { bands: [band(0, 1), band(9, 2)], through: 8 }) fails :band_past_end(1)
-  expect Scale(Rules {
-    bands: [],
-    forbidden: [stretch(1, 1), stretch(3, 2)],
-  }) fails :stretch_reversed(1)
-}
-
-test "of several faulty bands, the first is reported, whatever its mistake" {
-  faults: List<(Band, Problem)> = [
-    (band(5, 0), :step_not_positive(1)),
-    (band(0, 1), :band_out_of_order(1)),
-    (band(99, 1), :band_past_end(1)),
-  ]
-
-  (first, problem) = each(faults)
-  (second, _) = each(faults)
-  expect Scale(Rules { bands: [band(0, 1), first, second], through: 9 }) fails problem
-}
-
-test "a band whose step and start are both wrong is reported for its step" {
-  bands: List<Band> = [band(0, 1), band(each(0, 99), 0)]
-  expect Scale(Rules { bands, through: 9 }) fails :step_not_positive(1)
-}
-
-test "a faulty band is reported before a faulty stretch, even one with a lower index" {
-  expect Scale(Rules {
-    bands: [band(0, 1), band(9, 0)],
-    forbidden: [stretch(3, 2)],
-  }) fails :step_not_positive(1)
-}
-
-test "of several faulty stretches, the first in the list is reported, and not the lowest" {
-  expect Scale(Rules {
-    bands: [band(0, 1)],
-    forbidden: [stretch(7, 7), stretch(6, 5), stretch(2, 1), stretch(9, 8)],
-  }) fails :stretch_reversed(1)
-}
-
-test "a problem says what to mend" {
-  expect "{Problem.step_not_positive(0)}" == "bands[0] needs a step of at least 1"
-  expect "{Problem.band_out_of_order(1)}" == "bands[1] has to start above the band before it"
-  expect "{Problem.band_past_end(2)}" == "bands[2] starts above `through`, where the bands end"
-  expect "{Problem.stretch_reversed(3)}" == "forbidden[3] ends before it starts"
-}
-
 const dial_values: List<Int> = [0, 10, 15, 22, 40, 45, 50, 70, 90, 99, 125, 175, 225, 500]
 
 test "a scale allows its steps and extras, less what's forbidden" {

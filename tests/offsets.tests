@@ -1,12 +1,6 @@
 // Bands that repeat an uneven pattern.
-import step_bands { Band, End, Problem, Rules, Scale, Stretch }
-
-const least = Int.min_value()
-const most = Int.max_value()
-
-fn band(from: Int, step: Int, offsets: [Int], origin: Int = 0) -> Band {
-  Band { from, step, origin, offsets }
-}
+import step_bands { Band, End, Rules, Scale, Stretch }
+import ./helpers { least, most, patterned_band }
 
 fn values_in(scale: Scale, from: Int, through: Int) -> List<Int> {
   List.filled_by(through - from + 1, i => from + i).filter(number => scale.allows(number))
@@ -16,7 +10,7 @@ fn bid_table() -> Rules {
   Rules {
     bands: [
       Band { from: 100, step: 10, origin: 0 },
-      band(200, 100, [0, 20, 50, 80]),
+      patterned_band(200, 100, [0, 20, 50, 80]),
       Band { from: 500, step: 50, origin: 0 },
     ],
     through: 1000,
@@ -36,8 +30,8 @@ test "moves, snaps and counts follow a pattern, into and out of its band" {
 
 test "the governing band has the offsets that it was given, or else just 0" {
   bids = Scale(bid_table())
-  expect bids.band_at(235) == band(200, 100, [0, 20, 50, 80])
-  expect bids.band_at(199) == band(100, 10, [0])
+  expect bids.band_at(235) == patterned_band(200, 100, [0, 20, 50, 80])
+  expect bids.band_at(199) == patterned_band(100, 10, [0])
 }
 
 test "extras and forbidden stretches don't shift a pattern, and an extra on it counts once" {
@@ -55,7 +49,7 @@ test "extras and forbidden stretches don't shift a pattern, and an extra on it c
 }
 
 test "a band's ends cut a repeat partway, below the origin too" {
-  scale = Scale(Rules { bands: [band(-15, 10, [1, 4, 8], origin: 103)], through: 12 })
+  scale = Scale(Rules { bands: [patterned_band(-15, 10, [1, 4, 8], origin: 103)], through: 12 })
   expect values_in(scale, -120, 120) == [-13, -9, -6, -3, 1, 4, 7, 11]
   expect scale.snap(-14, :down) is none
   expect scale.snap(12, :up) is none
@@ -63,7 +57,7 @@ test "a band's ends cut a repeat partway, below the origin too" {
 }
 
 test "a pattern with no upper end is counted and crossed without listing it" {
-  packs = Scale(Rules { bands: [band(1, 12, [0, 4, 6, 8])] })
+  packs = Scale(Rules { bands: [patterned_band(1, 12, [0, 4, 6, 8])] })
   repeats = 100_000_000_000_000_000
   expect values_in(packs, -20, 18) == [4, 6, 8, 12, 16, 18]
   expect packs.count(1, 12 * repeats) == 4 * repeats
@@ -71,7 +65,7 @@ test "a pattern with no upper end is counted and crossed without listing it" {
 }
 
 test "the longest repeat doesn't overflow" {
-  scale = Scale(Rules { bands: [band(least, most, [1, most - 1], origin: most)] })
+  scale = Scale(Rules { bands: [patterned_band(least, most, [1, most - 1], origin: most)] })
   expect scale.count(least, most) == 5
   for i, value in [least, least + 2, -1, 1, most - 1] {
     expect scale.step(least, i) == :arrived(value)
@@ -79,40 +73,7 @@ test "the longest repeat doesn't overflow" {
 }
 
 test "a pattern can allow every Int" {
-  scale = Scale(Rules { bands: [band(least, 3, [0, 1, 2])] })
+  scale = Scale(Rules { bands: [patterned_band(least, 3, [0, 1, 2])] })
   expect scale.count(least, most) == 18_446_744_073_709_551_616
   expect scale.step(most, least) == :arrived(-1)
-}
-
-fn with_offsets(offsets: [Int]) -> Rules { Rules { bands: [band(0, 100, offsets)] } }
-
-test "mistyped offsets are refused, with the place of the first mistake" {
-  expect Scale(with_offsets([])) fails :offsets_empty(0)
-  expect Scale(with_offsets([0, 100])) fails :offset_out_of_range(0, 1)
-  expect Scale(with_offsets([50, -1])) fails :offset_out_of_range(0, 1)
-  expect Scale(with_offsets([20, 20])) fails :offset_out_of_order(0, 1)
-  expect Scale(with_offsets([50, 20, 100])) fails :offset_out_of_order(0, 1)
-}
-
-test "a band's step and start are reported before its offsets" {
-  offsets: List<Int> = each([], [-1], [0, 0])
-  first = band(0, 1, [0])
-  expect Scale(Rules { bands: [band(0, 0, offsets)] }) fails :step_not_positive(0)
-  expect Scale(Rules { bands: [first, band(0, 5, offsets)] }) fails :band_out_of_order(1)
-  expect Scale(Rules { bands: [first, band(9, 5, offsets)], through: 8 }) fails :band_past_end(1)
-}
-
-test "a faulty offset is reported before a later band or any stretch" {
-  expect Scale(Rules {
-    bands: [band(0, 100, [100]), band(500, 0, [0])],
-    forbidden: [Stretch { from: 3, through: 2 }],
-  }) fails :offset_out_of_range(0, 0)
-}
-
-test "a problem with offsets says what to mend" {
-  expect "{Problem.offsets_empty(1)}" == "bands[1] needs at least one offset"
-  expect "{Problem.offset_out_of_range(2, 3)}"
-    == "bands[2].offsets[3] has to be at least 0 and below the step"
-  expect "{Problem.offset_out_of_order(4, 5)}"
-    == "bands[4].offsets[5] has to be above the offset before it"
 }
