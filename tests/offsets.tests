@@ -1,24 +1,13 @@
 // Bands that repeat an uneven pattern.
 import step_bands { Band, End, Rules, Scale, Stretch }
-import ./helpers { least, most, patterned_band }
+import ./helpers { bid_rules, least, most, patterned_band }
 
 fn values_in(scale: Scale, from: Int, through: Int) -> List<Int> {
   List.filled_by(through - from + 1, i => from + i).filter(number => scale.allows(number))
 }
 
-fn bid_table() -> Rules {
-  Rules {
-    bands: [
-      Band { from: 100, step: 10, origin: 0 },
-      patterned_band(200, 100, [0, 20, 50, 80]),
-      Band { from: 500, step: 50, origin: 0 },
-    ],
-    through: 1000,
-  }
-}
-
 test "moves, snaps and counts follow a pattern, into and out of its band" {
-  bids = Scale(bid_table())
+  bids = Scale(bid_rules)
   expect bids.step(190, 6) == :arrived(320)
   expect bids.step(320, -6) == :arrived(190)
   expect bids.step(450, 3) == :arrived(550)
@@ -29,14 +18,14 @@ test "moves, snaps and counts follow a pattern, into and out of its band" {
 }
 
 test "the governing band has the offsets that it was given, or else just 0" {
-  bids = Scale(bid_table())
+  bids = Scale(bid_rules)
   expect bids.band_at(235) == patterned_band(200, 100, [0, 20, 50, 80])
   expect bids.band_at(199) == patterned_band(100, 10, [0])
 }
 
 test "extras and forbidden stretches don't shift a pattern, and an extra on it counts once" {
   bids = Scale(Rules {
-    ..bid_table(),
+    ..bid_rules,
     extras: [235, 250, 300],
     forbidden: [Stretch { from: 270, through: 330 }],
   })
