@@ -12,6 +12,8 @@ pub fn patterned_band(from: Int, step: Int, offsets: [Int], origin: Int = 0) -> 
 
 pub fn stretch(from: Int, through: Int) -> Stretch { Stretch { from, through } }
 
+pub fn only_extras(values: [Int]) -> Rules { Rules { bands: [], extras: values } }
+
 // Its extras and stretches are out of order, and repeat and overlap.
 pub fn mixed_scale() -> Scale {
   Scale(Rules {

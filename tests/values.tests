@@ -1,6 +1,6 @@
 // Which band governs a number, and which values a scale's rules give.
 import step_bands { Rules, Scale }
-import ./helpers { band, least, mixed_scale, mixed_values, most }
+import ./helpers { band, least, mixed_scale, mixed_values, most, only_extras }
 
 test "a boundary belongs to the band that starts there" {
   expect mixed_scale().band_at(10) == band(10, 5)
@@ -32,6 +32,6 @@ const constant_scale = mixed_scale() catch problem { panic("{problem}") }
 test "a scale can be a constant" { expect constant_scale.step(22, 1) == :arrived(40) }
 
 test "a scale can be made of extras alone" {
-  scale = Scale(Rules { bands: [], extras: [most, least] })
+  scale = Scale(only_extras([most, least]))
   expect scale.allows(least) and scale.allows(most) and not scale.allows(0)
 }
