@@ -14,6 +14,11 @@ pub fn stretch(from: Int, through: Int) -> Stretch { Stretch { from, through } }
 
 pub fn only_extras(values: [Int]) -> Rules { Rules { bands: [], extras: values } }
 
+// Lists the allowed values in a range, by trying each number.
+pub fn values_in(scale: Scale, from: Int, through: Int) -> List<Int> {
+  List.filled_by(through - from + 1, i => from + i).filter(number => scale.allows(number))
+}
+
 // Its extras and stretches are out of order, and repeat and overlap.
 pub fn mixed_scale() -> Scale {
   Scale(Rules {

@@ -1,6 +1,8 @@
 // Which band governs a number, and which values a scale's rules give.
 import step_bands { Rules, Scale }
-import ./helpers { band, least, mixed_scale, mixed_values, most, only_extras }
+import ./helpers {
+  band, bid_rules, least, mixed_scale, mixed_values, most, only_extras, patterned_band, values_in,
+}
 
 test "a boundary belongs to the band that starts there" {
   expect mixed_scale().band_at(10) == band(10, 5)
@@ -17,13 +19,18 @@ test "a band still governs its forbidden numbers" {
   expect mixed_scale().band_at(30) == band(10, 5)
 }
 
+test "the governing band has the offsets that it was given, or else just 0" {
+  bids = Scale(bid_rules)
+  expect bids.band_at(235) == patterned_band(200, 100, [0, 20, 50, 80])
+  expect bids.band_at(199) == patterned_band(100, 10, [0])
+}
+
 test "the last band has no end unless it's given one" {
   expect Scale(Rules { bands: [band(0, 5)] }).band_at(most) == band(0, 5)
 }
 
 test "a scale allows its steps and extras, less what's forbidden" {
-  scale = mixed_scale()
-  expect List.filled_by(700, i => i - 100).filter(n => scale.allows(n)) == mixed_values
+  expect values_in(mixed_scale(), -100, 599) == mixed_values
 }
 
 // This wouldn't compile if a scale held a Frozen.

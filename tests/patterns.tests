@@ -1,10 +1,6 @@
-// Bands that repeat an uneven pattern.
-import step_bands { Band, End, Rules, Scale, Stretch }
-import ./helpers { bid_rules, least, most, patterned_band }
-
-fn values_in(scale: Scale, from: Int, through: Int) -> List<Int> {
-  List.filled_by(through - from + 1, i => from + i).filter(number => scale.allows(number))
-}
+// How the calls together follow a band that repeats a pattern of offsets.
+import step_bands { End, Rules, Scale }
+import ./helpers { bid_rules, least, most, patterned_band, stretch, values_in }
 
 test "moves, snaps and counts follow a pattern, into and out of its band" {
   bids = Scale(bid_rules)
@@ -17,18 +13,8 @@ test "moves, snaps and counts follow a pattern, into and out of its band" {
   expect bids.count(100, 1000) == 33
 }
 
-test "the governing band has the offsets that it was given, or else just 0" {
-  bids = Scale(bid_rules)
-  expect bids.band_at(235) == patterned_band(200, 100, [0, 20, 50, 80])
-  expect bids.band_at(199) == patterned_band(100, 10, [0])
-}
-
 test "extras and forbidden stretches don't shift a pattern, and an extra on it counts once" {
-  bids = Scale(Rules {
-    ..bid_rules,
-    extras: [235, 250, 300],
-    forbidden: [Stretch { from: 270, through: 330 }],
-  })
+  bids = Scale(Rules { ..bid_rules, extras: [235, 250, 300], forbidden: [stretch(270, 330)] })
 
   expect values_in(bids, 200, 400) == [200, 220, 235, 250, 350, 380, 400]
   expect bids.count(200, 400) == 7
