@@ -3,13 +3,7 @@
 # open what it saved. Our own tests can't show that, since only an importer has such a record.
 set -eu
 
-package=$PWD
-project=$(mktemp -d)
-trap 'rm -rf "$project"' EXIT
-cd "$project"
-
-stet new . tool empty > /dev/null
-stet add "$package" local/step_bands
+. test/support/importer.sh
 
 # This is what `stet accept` wrote while Rules had no line for Json.
 mkdir -p saved/src

@@ -4,13 +4,7 @@
 # prove` does. So this adds the package to a new project, as a user would, and releases that.
 set -eu
 
-package=$PWD
-project=$(mktemp -d)
-trap 'rm -rf "$project"' EXIT
-cd "$project"
-
-stet new . tool empty > /dev/null
-stet add "$package" local/step_bands
+. test/support/importer.sh
 
 # The rules and numbers come from the arguments, so the proofs have to hold for any of them.
 cat > src/main.stet <<'END'

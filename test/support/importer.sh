@@ -1,0 +1,10 @@
+# A script that sources this is left in a new project that has added the package, as a user would.
+# The project is removed when the script ends, and $package is the package's own folder.
+
+package=$PWD
+project=$(mktemp -d)
+trap 'rm -rf "$project"' EXIT
+cd "$project"
+
+stet new . tool empty > /dev/null
+stet add "$package" local/step_bands
