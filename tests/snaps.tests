@@ -97,23 +97,25 @@ test "toward zero, a value short of zero is found even if zero isn't allowed" {
 
 test "toward zero, the answer is none if no value lies from zero through the number" {
   // Every value is further out.
-  expect toward_zero(purchases, each(0, 7)) is none
-  expect toward_zero(sales, each(0, -7)) is none
+  for number in [0, 7] { expect toward_zero(purchases, number) is none }
+  for number in [0, -7] { expect toward_zero(sales, number) is none }
 
   // Every value is across zero, where only another direction may go.
-  expect toward_zero(purchases, each(-7, -60, least)) is none
-  expect toward_zero(sales, each(7, most)) is none
+  for number in [-7, -60, least] { expect toward_zero(purchases, number) is none }
+  for number in [7, most] { expect toward_zero(sales, number) is none }
   expect Scale(purchases).snap(-7, :up) == 10
 
   // The number is in a gap around zero, however close the value on the far side is.
-  expect toward_zero(dial_without_zero, each(-4..5)) is none
-  expect toward_zero(fives_with_a_gap, each(9, 0, -4)) is none
+  for number in -4..=4 { expect toward_zero(dial_without_zero, number) is none }
+  for number in [9, 0, -4] { expect toward_zero(fives_with_a_gap, number) is none }
+  for number in -1..=8 { expect toward_zero(only_extras([-2, 9]), number) is none }
+  for number in [1, 499] { expect toward_zero(only_extras([-1, 500]), number) is none }
   expect toward_zero(only_extras([-1, 1]), 0) is none
-  expect toward_zero(only_extras([-2, 9]), each(-1..9)) is none
-  expect toward_zero(only_extras([-1, 500]), each(1, 499)) is none
   expect toward_zero(only_extras([-1, 5]), 3) is none
   expect toward_zero(only_extras([-5, 1]), -3) is none
-  expect toward_zero(only_extras([least, most]), each(least + 1, -1, 1, most - 1)) is none
+  for number in [least + 1, -1, 1, most - 1] {
+    expect toward_zero(only_extras([least, most]), number) is none
+  }
 }
 
 type Magnitude = Int where it >= 0
