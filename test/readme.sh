@@ -3,16 +3,8 @@
 set -eu
 
 . test/support/importer.sh
+extract_readme_examples
 
-awk '/^```/ { file = ($0 == "```stet") ? "src/example_" ++n ".stet" : ""; next }
-  file { print > file }' "$package/README.md"
-
-# Our other tests build on copies of the examples, which mustn't drift from them.
-copies=$(cat "$package"/tests/*.tests)
 for example in src/example_*.stet; do
-  stet test "$example"
-  case $copies in
-    *"$(grep -v '^import ' "$example")"*) ;;
-    *) echo "tests/ has no copy of this example:"; cat "$example"; exit 1 ;;
-  esac
+  stet test --thorough "$example"
 done
