@@ -4,53 +4,58 @@ import step_bands { Band, Direction, End, Move, NotAllowed, Problem, Rules, Scal
 
 const width = 40
 
-type Offset = Int where 0 <= it < width
-type Step = Int where 1 <= it <= 12
-type LongStep = Int where it >= 1
+// How far a number is from the start of the window.
+type Position = Int where 0 <= it < width
 
-table Place | start: Int {
-  bottom    | Int.min_value()
-  middle    | -20
-  top       | Int.max_value() - (width - 1)
+type Distance = Int where 0 <= it < width
+type ShortStep = Int where 1 <= it <= 12
+type LongStep = Int where it >= 1
+type StretchLength = Int where 1 <= it <= 12
+
+table Window | start: Int {
+  bottom     | Int.min_value()
+  middle     | -20
+  top        | Int.max_value() - (width - 1)
 }
 
-data BandSketch { from: Offset, step: Step, origin: Int, pattern: PatternSketch? }
+data BandSketch { from: Position, step: ShortStep, origin: Int, pattern: PatternSketch? }
 
-// A pattern that goes through some places in the window, however long its repeat is.
-data PatternSketch { long_step: LongStep?, place: Offset, other_places: List<Offset> }
+// A pattern that goes through some positions in the window, however long its repeat is.
+data PatternSketch { long_step: LongStep?, position: Position, other_positions: List<Position> }
 
 fn BandSketch.band(self, start: Int) -> Band {
   from = start + @from
   pattern = @pattern else return Band { from, step: @step, origin: @origin }
   step: Int = pattern.long_step else @step
-  places = pattern.other_places + [pattern.place]
-  var offsets = places.map(place => Int((i128(start) + place - @origin).floor_mod(step))).sorted()
+  positions = pattern.other_positions + [pattern.position]
+  var offsets = positions.map(position => Int((i128(start) + position - @origin).floor_mod(step)))
+  offsets.sort()
   offsets.dedup()
   Band { from, step, origin: @origin, offsets }
 }
 
 // Valid rules that allow nothing outside the window.
 data Sketch {
-  place: Place,
+  window: Window,
   bands: List<BandSketch>,
-  past_last_band: Offset,
-  extras: List<Offset>,
-  forbidden: List<(Offset, Step)>,
+  past_last_band: Distance,
+  extras: List<Position>,
+  forbidden: List<(Position, StretchLength)>,
 }
 
-fn Sketch.window(self) -> List<Int> { List.filled_by(width, offset => @place.start + offset) }
+fn Sketch.numbers(self) -> List<Int> { List.filled_by(width, position => @window.start + position) }
 
 fn Sketch.rules(self) -> Rules {
-  start = @place.start
+  start = @window.start
   var bands = @bands.sorted_by(band => band.from)
   bands.dedup_by(band => band.from)
   last_from = bands.last()?.from else 0
   Rules {
     bands: bands.map(band => band.band(start)),
     through: start + min(last_from + @past_last_band, width - 1),
-    extras: @extras.map(offset => start + offset),
-    forbidden: @forbidden.map(((from, size)) => {
-      Stretch { from: start + from, through: start + min(from + size - 1, width - 1) }
+    extras: @extras.map(position => start + position),
+    forbidden: @forbidden.map(((from, length)) => {
+      Stretch { from: start + from, through: start + min(from + length - 1, width - 1) }
     }),
   }
 }
@@ -69,7 +74,7 @@ fn is_allowed(rules: Rules, number: Int) -> Bool {
 test "bands and allowed values match the model" (sketch: Sketch, anywhere: Int) {
   rules = sketch.rules()
   scale = Scale(rules)
-  for number in sketch.window() + [anywhere] {
+  for number in sketch.numbers() + [anywhere] {
     expect scale.band_at(number) == governing_band(rules, number)
     expect scale.allows(number) == is_allowed(rules, number)
   }
@@ -77,13 +82,13 @@ test "bands and allowed values match the model" (sketch: Sketch, anywhere: Int) 
 
 fn Sketch.values(self) -> List<Int> {
   rules = @rules()
-  @window().filter(number => is_allowed(rules, number))
+  @numbers().filter(number => is_allowed(rules, number))
 }
 
 test "counts match the model" (sketch: Sketch, anywhere: Int) {
   scale = Scale(sketch.rules())
   values = sketch.values()
-  numbers = sketch.window() + [anywhere]
+  numbers = sketch.numbers() + [anywhere]
   for from in numbers {
     for through in numbers {
       expect scale.count(from, through) == values.count(value => from <= value <= through)
@@ -107,7 +112,7 @@ fn snapped(values: [Int], number: Int, direction: Direction) -> Int? {
 test "snapping matches the model" (sketch: Sketch, anywhere: Int) {
   scale = Scale(sketch.rules())
   values = sketch.values()
-  for number in sketch.window() + [anywhere] {
+  for number in sketch.numbers() + [anywhere] {
     for direction in Direction.all {
       expect scale.snap(number, direction) == snapped(values, number, direction)
     }
@@ -146,7 +151,7 @@ fn walked(values: [Int], start: Int, steps: Int) -> Move {
 test "moves match the model" (sketch: Sketch, any_steps: Int) {
   scale = Scale(sketch.rules())
   values = sketch.values()
-  for start in sketch.window() {
+  for start in sketch.numbers() {
     for steps in [-9, -2, -1, 0, 1, 2, 9, any_steps] {
       if values.has(start) {
         expect scale.step(start, steps) == walked(values, start, steps)
@@ -160,7 +165,7 @@ test "moves match the model" (sketch: Sketch, any_steps: Int) {
 test "rules give the same answers as listing their values" (sketch: Sketch, any_steps: Int) {
   scale = Scale(sketch.rules())
   listed = Scale(Rules { bands: [], extras: sketch.values() })
-  for number in sketch.window() {
+  for number in sketch.numbers() {
     expect scale.allows(number) == listed.allows(number)
     expect scale.count(Int.min_value(), number) == listed.count(Int.min_value(), number)
     for direction in Direction.all {
@@ -177,13 +182,13 @@ test "rules give the same answers as listing their values" (sketch: Sketch, any_
 type TypedOffset = Int where -1 <= it <= 8
 
 // Lists all of a band's mistakes with offsets, in the order that they should be reported.
-fn offset_mistakes(index: Int, band: Band) -> List<Problem> {
+fn offset_mistakes(i: Int, band: Band) -> List<Problem> {
   var mistakes = List<Problem>()
-  if band.offsets.size == 0 { mistakes.push(:offsets_empty(index)) }
-  for position, offset in band.offsets {
-    if not (0 <= offset < band.step) { mistakes.push(:offset_out_of_range(index, position)) }
-    if band.offsets[..position].last() is some(before) and before >= offset {
-      mistakes.push(:offset_out_of_order(index, position))
+  if band.offsets.size == 0 { mistakes.push(:offsets_empty(i)) }
+  for j, offset in band.offsets {
+    if not (0 <= offset < band.step) { mistakes.push(:offset_out_of_range(i, j)) }
+    if band.offsets[..j].last() is some(before) and before >= offset {
+      mistakes.push(:offset_out_of_order(i, j))
     }
   }
 
