@@ -29,6 +29,20 @@ test "a pattern isn't cut short by a mistyped cell" {
 
   expect Scale(Rules { bands: read_bands("{header}200,100,0,\n") }) fails :offsets_empty(0)
 }
+
+test "columns may come in any order, and lines may end in CRLF" {
+  bands = read_bands("offsets,origin,step,from\r\n0,0,10,100\r\n0 20 50 80,0,100,200\r\n")
+  expect write_bands(bands) == "from,step,origin,offsets\n100,10,0,0\n200,100,0,0 20 50 80\n"
+}
+
+test "a header alone gives no bands" { expect read_bands("from,step,origin\n").is_empty() }
+
+test "a table is refused if a column is missing or repeated" {
+  expect read_bands("from,step\n10,5\n") fails csv.RecordError { column: "origin", .. }
+
+  repeated = "from,step,origin,offsets,offsets\n10,5,0,0,1\n"
+  expect read_bands(repeated) fails csv.ParseError { kind: :duplicate_column, .. }
+}
 END
 
 stet test --thorough src/band_table.tests

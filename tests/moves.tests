@@ -40,3 +40,9 @@ test "the longest moves don't overflow" {
   expect every_int().step(-1, least)
     == :stopped_at_end(End { value: least, steps_taken: least + 1 })
 }
+
+test "the longest move down takes two moves to undo" {
+  expect every_int().step(most, least) == :arrived(-1)
+  expect every_int().step(-1, most) == :arrived(most - 1)
+  expect every_int().step(most - 1, 1) == :arrived(most)
+}

@@ -31,6 +31,16 @@ test "a band's ends cut a repeat partway, below the origin too" {
   expect scale.step(-3, 9) == :stopped_at_end(End { value: 11, steps_taken: 4 })
 }
 
+test "a pattern may have one offset that isn't 0" {
+  scale = Scale(Rules { bands: [patterned_band(0, 100, [99])], through: 1000 })
+  expect scale.count(least, most) == 10
+  expect scale.snap(250, :down) == 199
+  expect scale.snap(250, :up) == 299
+  expect scale.snap(98, :toward_zero) is none
+  expect scale.snap(1000, :up) is none
+  expect scale.band_at(250) == patterned_band(0, 100, [99], origin: 0)
+}
+
 test "a pattern with no upper end is counted and crossed without listing it" {
   packs = Scale(Rules { bands: [patterned_band(1, 12, [0, 4, 6, 8])] })
   repeats = 100_000_000_000_000_000

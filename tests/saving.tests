@@ -25,6 +25,24 @@ test "any rules and direction come back as they were saved" (rules: Rules, direc
   expect bytes.try_decode<SavedDirections>(bytes.encode(saved_directions)) == saved_directions
 }
 
+test "a scale's rules are saved as they were written" {
+  scale = Scale(Rules {
+    bands: [],
+    through: 50,
+    extras: [9, 3, 9],
+    forbidden: [Stretch { from: 8, through: 9 }, Stretch { from: 1, through: 2 }],
+  })
+
+  expect scale.count(Int.min_value(), Int.max_value()) == 1
+  expect save(scale.rules)
+    == `{"rules":{"bands":[],"through":50,"extras":[9,3,9],"forbidden":[{"from":8,"through":9},{"from":1,"through":2}]}}`
+}
+
+test "the JSON leaves out the defaults of the rules, but not a band's offsets" {
+  expect save(Rules { bands: [Band { from: 10, step: 5, origin: 0 }] })
+    == `{"rules":{"bands":[{"from":10,"step":5,"origin":0,"offsets":[0]}]}}`
+}
+
 test "a misspelled field is refused, where the ordinary way would give it its default" {
   band = Band { from: 200, step: 100, origin: 0, offsets: [0, 20] }
   rules = Rules { bands: [band], through: 900, extras: [7] }
