@@ -2,6 +2,7 @@
 // inside those stretches, and a million of the extras are repeats. If building went over a stretch
 // again for each band, extra or stretch that it covers, this would take many minutes.
 import step_bands { Band, Rules, Scale, Stretch }
+import ./support/workload { ask, build, scattered }
 
 const count = 1_000_000
 const width = 1_000_000_000_000
@@ -17,9 +18,6 @@ const gap = Stretch {
   from: bands_before_gap * width,
   through: (bands_before_gap + bands_in_gap) * width - 1,
 }
-
-// This is about a hundred times what a build takes, so that a slow machine passes.
-const build_limit = 30s
 
 type Shape = identical | nested | staggered | short_inside_long
 
@@ -37,18 +35,15 @@ fn Shape.stretch(self, i: Int) -> Stretch {
   }
 }
 
-// Visits each index once, out of order, since 7919 shares no factor with the count.
-fn scattered(i: Int) -> Int { i * 7919 % count }
-
 fn rules_with(shape: Shape) -> Rules {
   // One of these is between steps, one is on a step, and one is forbidden.
   repeated = [5, 10, gap.from + 5]
   Rules {
     bands: List.filled_by(count, i => Band { from: i * width, step: 10, origin: 0 }),
     through: count * width - 1,
-    extras: List.filled_by(count, i => scattered(i) * width + 5)
+    extras: List.filled_by(count, i => scattered(i, count) * width + 5)
       + List.filled_by(count, i => repeated[i % repeated.size]),
-    forbidden: List.filled_by(count, i => shape.stretch(scattered(i))),
+    forbidden: List.filled_by(count, i => shape.stretch(scattered(i, count))),
   }
 }
 
@@ -67,16 +62,7 @@ fn is_right_in_band(scale: Scale, index: Int) -> Bool {
 
 fn main() {
   for shape in Shape.all {
-    rules = rules_with(shape)
-    began = Clock.monotonic()
-    scale = Scale(rules)
-    took = Clock.monotonic() - began
-    Console.print("built {shape.name} in {took}")
-    if took > build_limit { panic("{shape.name}: building took {took}") }
-    for index in 0..count {
-      if not is_right_in_band(scale, index) {
-        panic("{shape.name}: a wrong answer in band {index}")
-      }
-    }
+    scale = build(shape.name, rules_with(shape))
+    ask(shape.name, count, index => is_right_in_band(scale, index))
   }
 }

@@ -1,34 +1,7 @@
 // Builds scales whose patterns are long and often cut, or short and many. If building copied a
 // pattern for each cut, or a call went through its offsets, this would run out of time or memory.
-import step_bands { Band, Rules, Scale, Stretch }
-
-// These are some thirty times what each part takes, so that a slow machine passes.
-const build_limit = 30s
-const answer_limit = 60s
-
-fn build(name: Str, take rules: Rules, limit: Duration = build_limit) -> Scale {
-  began = Clock.monotonic()
-  scale = Scale(rules)
-  took = Clock.monotonic() - began
-  Console.print("built {name} in {took}")
-  if took > limit { panic("{name}: building took {took}") }
-  scale
-}
-
-fn ask(name: Str, count: Int, is_right: fn(Int) -> Bool) {
-  began = Clock.monotonic()
-  for i in 0..count {
-    if not is_right(i) { panic("{name}: answer {i} is wrong") }
-    if Clock.monotonic() - began > answer_limit { panic("{name}: out of time after {i} answers") }
-  }
-
-  Console.print("answered in {Clock.monotonic() - began}")
-}
-
-fn arrives(scale: Scale, start: Int, steps: Int, end: Int) -> Bool {
-  move = scale.step(start, steps) catch refusal { panic("{refusal}") }
-  move == :arrived(end)
-}
+import step_bands { Band, Rules, Stretch }
+import ./support/workload { ask, build }
 
 fn even_offsets(count: Int, step: Int) -> Band {
   Band { from: 0, step, origin: 0, offsets: List.filled_by(count, i => 2 * i) }
@@ -47,7 +20,7 @@ fn cut_in_each_repeat() {
   ask(name, count, k => {
     scale.snap(k * step + 10, :up) == k * step + 20
       and scale.count(0, 100_000_000_000 - 1) == 9_999_500_000
-      and arrives(scale, 0, k * (count - 5) + 5, k * step + 20)
+      and scale.step(0, k * (count - 5) + 5) == :arrived(k * step + 20)
   })
 }
 
@@ -67,7 +40,7 @@ fn cuts_in_one_repeat() {
     scale.snap(8 * k + 3, :down) == 8 * k + 1
       and scale.allows(step + 8 * k + 2)
       and scale.count(0, 8 * k + 4) == 4 * k + 3
-      and arrives(scale, 8 * k + 1, 4 * count, step + 8 * k + 2)
+      and scale.step(8 * k + 1, 4 * count) == :arrived(step + 8 * k + 2)
   })
 }
 
@@ -85,7 +58,7 @@ fn pattern_in_each_band() {
     second = i * width + 1 + i % 49
     scale.band_at(second) == bands[i]
       and scale.snap(i * width + 49, :down) == second
-      and arrives(scale, 0, i * values_per_band + 1, second)
+      and scale.step(0, i * values_per_band + 1) == :arrived(second)
   })
 }
 
