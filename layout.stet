@@ -5,11 +5,10 @@ part proofs/layout
 
 import ./pattern { Pattern }
 import ./rules { Band, Rules, Stretch }
-import ./runs { Run, Runs }
+import ./runs { Run, Runs, Step }
 
-// Which of a piece's numbers are allowed. A grid is for a band that has just the offset 0.
-type Fill = nothing | everything | grid(Grid) | pattern(Size)
-data Grid { step: Int, origin: Int } where step >= 1
+// Which of a piece's numbers are allowed. The last two give a run with the Spacing of that name.
+type Fill = nothing | everything | even(step: Step, origin: Int) | patterned(pattern: Size)
 
 // The numbers from the sweep's position up to `through`, which are all filled in one way.
 data Piece { through: Int, fill: Fill }
@@ -72,10 +71,12 @@ fn band_fills(bands: [Band]) -> (List<Fill>, List<Pattern>) {
 
   var fills = List<Fill>(), patterns = List<Pattern>()
   for band in bands {
+    // A Pattern could hold [0] too, and would give the same answers. But this is the usual band,
+    // and as an even one it needs no list of its own, and no search of that list in each call.
     if band.offsets == [0] {
-      fills.push(:grid(Grid { step: band.step, origin: band.origin }))
+      fills.push(:even(band.step, band.origin))
     } else {
-      fills.push(:pattern(patterns.size))
+      fills.push(:patterned(patterns.size))
       patterns.push(Pattern(band.step, band.origin, band.offsets))
     }
   }
@@ -138,7 +139,7 @@ fn Piece.before(self, number: Int) -> Piece {
 }
 
 fn Piece.run(self, from: Int, patterns: [Pattern]) -> Run? {
-  proved require if @fill is :pattern(i) { i < patterns.size }
+  proved require if @fill is :patterned(i) { i < patterns.size }
   claim if result is some(run) { run.holds_its_ends(patterns) }
   claim every number: Int {
     (result is some(run) and run.holds(patterns, number))
@@ -147,9 +148,9 @@ fn Piece.run(self, from: Int, patterns: [Pattern]) -> Run? {
 
   match @fill {
     :nothing => none
-    :everything => Run.within(from, @through, step: 1, origin: from)
-    :grid(grid) => Run.within(from, @through, grid.step, grid.origin)
-    :pattern(i) => Run.on_pattern(from, @through, patterns, i)
+    :everything => Run.even(from, @through, step: 1, origin: from)
+    :even(step, origin) => Run.even(from, @through, step, origin)
+    :patterned(i) => Run.patterned(from, @through, patterns, i)
   }
 }
 
@@ -157,12 +158,12 @@ spec fn Fill.has(self, patterns: [Pattern], number: Int) -> Bool {
   match self {
     :nothing => false
     :everything => true
-    :grid(grid) => (number - grid.origin) % grid.step == 0
-    :pattern(i) => i < patterns.size and patterns[i].holds(number)
+    :even(step, origin) => (number - origin) % step == 0
+    :patterned(i) => i < patterns.size and patterns[i].holds(number)
   }
 }
 
 spec fn Fill.stands_for(self, band: Band, patterns: [Pattern]) -> Bool {
-  (if self is :pattern(i) { i < patterns.size })
+  (if self is :patterned(i) { i < patterns.size })
     and every number: Int { @has(patterns, number) == band.has_step_at(number) }
 }

@@ -10,15 +10,17 @@ pub type Count = i128 where 0 <= it <= 0x1_0000_0000_0000_0000
 // The numbers from first up to last, at some spacing.
 internal data Run { first: Int, last: Int, spacing: Spacing } where first <= last
 
+// Even numbers are one step apart, as a band's are if it has just the offset 0. Patterned ones
+// follow any other offsets.
+//
 // Many runs may be cut from one long pattern, so they only hold its index in their set's patterns.
 // Sharing it in a Frozen would stop a scale from being a constant.
-internal type Spacing = even(step: Step) | uneven(pattern: Size)
+internal type Spacing = even(step: Step) | patterned(pattern: Size)
 internal type Step = Int where it >= 1
 
 // Returns the numbers in from..=through that are a whole number of steps from the origin, or none
 // if there aren't any.
-internal fn Run.within(from: Int, through: Int, step: Int, origin: Int) -> Run? {
-  proved require step >= 1
+internal fn Run.even(from: Int, through: Int, step: Step, origin: Int) -> Run? {
   claim if result is some(run) {
     from <= run.first
       and run.last <= through
@@ -36,7 +38,7 @@ internal fn Run.within(from: Int, through: Int, step: Int, origin: Int) -> Run? 
   prove every number: Int {
     if from <= number and (number - origin) % step == 0 { first <= number }
   } by {
-    grid_points(first, number, origin, step)
+    any_value_is_an_origin(first, number, origin, step)
   }
 
   if first > through { return none }
@@ -45,7 +47,7 @@ internal fn Run.within(from: Int, through: Int, step: Int, origin: Int) -> Run? 
 }
 
 // Returns the numbers in from..=through that are on patterns[index], or none if there aren't any.
-internal fn Run.on_pattern(from: Int, through: Int, patterns: [Pattern], index: Size) -> Run? {
+internal fn Run.patterned(from: Int, through: Int, patterns: [Pattern], index: Size) -> Run? {
   proved require index < patterns.size
   claim if result is some(run) { run.holds_its_ends(patterns) }
   claim every number: Int {
@@ -61,7 +63,7 @@ internal fn Run.on_pattern(from: Int, through: Int, patterns: [Pattern], index: 
   first = pattern.at(start)
   last = pattern.at(end - 1)
   proof pattern.ranks_in_range(first, last)
-  Run { first, last, spacing: :uneven(index) }
+  Run { first, last, spacing: :patterned(index) }
 }
 
 fn Run.has(self, patterns: [Pattern], number: Int) -> Bool {
@@ -70,7 +72,7 @@ fn Run.has(self, patterns: [Pattern], number: Int) -> Bool {
 
   @first <= number <= @last and match @spacing {
     :even(step) => (i128(number) - @first) % step == 0
-    :uneven(i) => patterns[i].has(number)
+    :patterned(i) => patterns[i].has(number)
   }
 }
 
@@ -83,7 +85,7 @@ fn Run.count_through(self, patterns: [Pattern], number: Int) -> Count {
   through = min(number, @last)
   match @spacing {
     :even(step) => (i128(through) - @first) / step + 1
-    :uneven(i) => patterns[i].index_above(through) - patterns[i].index_from(@first)
+    :patterned(i) => patterns[i].index_above(through) - patterns[i].index_from(@first)
   }
 }
 
@@ -93,7 +95,7 @@ fn Run.at(self, patterns: [Pattern], index: i128) -> Int {
 
   match @spacing {
     :even(step) => Int(@first + index * step)
-    :uneven(i) => {
+    :patterned(i) => {
       pattern = patterns[i]
       proof pattern.ranks_in_range(@first, @last)
       pattern.at(pattern.index_from(@first) + index)
@@ -232,8 +234,8 @@ spec fn Run.rank(self, patterns: [Pattern], number: Int) -> Int {
   through = min(number, @last)
   match @spacing {
     :even(step) => (through - @first) / step + 1
-    :uneven(i) if i < patterns.size => patterns[i].rank(through) - patterns[i].rank(@first - 1)
-    :uneven(_) => 0
+    :patterned(i) if i < patterns.size => patterns[i].rank(through) - patterns[i].rank(@first - 1)
+    :patterned(_) => 0
   }
 }
 
@@ -248,7 +250,7 @@ internal spec fn Runs.holds(self, number: Int) -> Bool {
 internal spec fn Run.holds(self, patterns: [Pattern], number: Int) -> Bool {
   @first <= number <= @last and match @spacing {
     :even(step) => (number - @first) % step == 0
-    :uneven(i) => i < patterns.size and patterns[i].holds(number)
+    :patterned(i) => i < patterns.size and patterns[i].holds(number)
   }
 }
 

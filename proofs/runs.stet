@@ -1,10 +1,11 @@
 part of runs
 
-// Any point of a grid can serve as its origin, and no other point is less than a step away.
-proof fn grid_points(point: Int, number: Int, origin: Int, step: Int) {
-  require step >= 1, (point - origin) % step == 0
-  claim ((number - point) % step == 0) == ((number - origin) % step == 0)
-  claim if (number - origin) % step == 0 { number == point or (number - point).abs() >= step }
+// Any of some evenly spaced values can serve as their origin, and no other is less than a step
+// away.
+proof fn any_value_is_an_origin(value: Int, number: Int, origin: Int, step: Step) {
+  require (value - origin) % step == 0
+  claim ((number - value) % step == 0) == ((number - origin) % step == 0)
+  claim if (number - origin) % step == 0 { number == value or (number - value).abs() >= step }
 }
 
 // The runs that have started, all but the last of them, count in full. The others add nothing.
@@ -23,7 +24,7 @@ proof fn run_rank_grows(run: Run, patterns: [Pattern], number: Int) {
   claim run.rank(patterns, number)
     == run.rank(patterns, number - 1) + Int(run.holds(patterns, number))
 
-  if run.spacing is :uneven(i) and i < patterns.size { patterns[i].rank_grows(number) }
+  if run.spacing is :patterned(i) and i < patterns.size { patterns[i].rank_grows(number) }
 }
 
 proof fn run_ranks_are_ordered(run: Run, patterns: [Pattern], low: Int, high: Int) {
