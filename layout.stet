@@ -165,5 +165,5 @@ spec fn Fill.has(self, patterns: [Pattern], number: Int) -> Bool {
 
 spec fn Fill.stands_for(self, band: Band, patterns: [Pattern]) -> Bool {
   (if self is :patterned(i) { i < patterns.size })
-    and every number: Int { @has(patterns, number) == band.has_step_at(number) }
+    and every number: Int { @has(patterns, number) == band.pattern_has(number) }
 }

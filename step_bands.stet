@@ -201,7 +201,8 @@ pub fn Scale.count(self, from: Int, through: Int) -> Count {
   @values.count(from, through)
 }
 
-// The claims above are written in terms of these definitions, and those in rules.stet.
+// The claims above are written in terms of these definitions, and those in rules.stet and
+// validation.stet.
 
 // Whether a value lies in this direction from a number.
 pub spec fn Direction.leads(self, number: Int, value: Int) -> Bool {
