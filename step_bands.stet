@@ -81,26 +81,35 @@ pub fn Scale.allows(self, number: Int) -> Bool {
 // Returns the closest allowed value in a direction, which is the number itself if that's allowed.
 // Returns none if there's no allowed value that way.
 pub fn Scale.snap(self, number: Int, direction: Direction) -> Int? {
+  // The rule. These two claims define the answer.
+  //
+  // It's an allowed value that lies in that direction.
   claim if result is some(value) { @rules.allow(value) and direction.leads(number, value) }
+
+  // If there are any such values, it's the closest of them, or the one that wins a tie.
   claim every other: Int {
     if @rules.allow(other) and direction.leads(number, other) {
       result is some(value) and (value == other or direction.prefers(number, value, other))
     }
   }
 
+  // Independent checks. The rule implies these, but they don't use `leads` or `prefers`, so that a
+  // slip in a definition can't go unnoticed.
+  //
+  // An allowed value stays as it is.
   claim if @rules.allow(number) { result == number }
 
-  // The harm that mustn't happen: whatever else the rules say, nobody is handed a forbidden value.
+  // Whatever else the rules say, nobody is handed a forbidden value.
   claim if result is some(value) {
     every stretch in @rules.forbidden { value < stretch.from or value > stretch.through }
   }
 
-  // Nor may a request that's cut back grow, or a sale become a purchase.
+  // Toward zero, a request never grows, and a sale never becomes a purchase.
   claim if direction is :toward_zero and result is some(value) {
     value.abs() <= number.abs() and (value == 0 or (value < 0) == (number < 0))
   }
 
-  // Nor may it get nothing, if it could have been cut back.
+  // Toward zero, a request never gets nothing if it could have been cut back.
   claim every other in min(number, 0)..=max(number, 0) {
     if direction is :toward_zero and @rules.allow(other) { result is not none }
   }
@@ -134,17 +143,23 @@ fn Scale.toward_zero(self, number: Int) -> Int? {
 // to the next allowed value, wherever that is. Any other start is refused, since no move could lead
 // back to it, so snap it first.
 pub fn Scale.step(self, start: Int, steps: Int) -> Move fails NotAllowed {
+  // The rule. These five claims define the answer.
+  //
+  // A move is refused exactly when its start isn't allowed, and the refusal names that start.
   claim succeeds == @rules.allow(start)
   claim if fails NotAllowed(refusal) { refusal.number == start }
+
+  // If it arrives, it's at the allowed value that's just that many steps away.
   claim if succeeds and result is :arrived(value) {
     @rules.allow(value) and @rules.steps_between(start, value) == steps
   }
 
+  // If it stops, it's at an allowed value, and reports the steps that led there.
   claim if succeeds and result is :stopped_at_end(end) {
     @rules.allow(end.value) and @rules.steps_between(start, end.value) == end.steps_taken
   }
 
-  // It only stops where there's nothing further to step to.
+  // It only stops with steps still to take, and nothing further to step to.
   claim if succeeds and result is :stopped_at_end(end) {
     if steps > 0 {
       0 <= end.steps_taken < steps and every other: Int {
@@ -157,18 +172,20 @@ pub fn Scale.step(self, start: Int, steps: Int) -> Move fails NotAllowed {
     }
   }
 
-  // The harm that mustn't happen: a bid that was raised is no higher, or one that was lowered no
-  // lower.
+  // Independent checks. The rule implies these, but they don't use `steps_between`, so that a slip
+  // in a definition can't go unnoticed.
+  //
+  // A move up arrives higher, and a move down arrives lower.
   claim if succeeds and result is :arrived(value) {
     (value > start) == (steps > 0) and (value < start) == (steps < 0)
   }
 
-  // Nor may a move hand out a forbidden value, even as the end where it stops.
+  // Nobody is handed a forbidden value, even as the end where a move stops.
   claim if succeeds and result is :arrived(value) | :stopped_at_end(End { value, .. }) {
     every stretch in @rules.forbidden { value < stretch.from or value > stretch.through }
   }
 
-  // Nor may one step pass over a value that the user could have had.
+  // One step never passes over a value that the user could have had.
   claim every other: Int {
     if succeeds and @rules.allow(other) {
       (if steps == 1 and other > start { result is :arrived(next) and next <= other })
