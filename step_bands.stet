@@ -5,6 +5,7 @@
 
 pub module
 
+// `must terminate` is in proved.stet, which says why.
 must not panic
 
 part proofs/step_bands
