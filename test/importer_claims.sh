@@ -48,6 +48,7 @@ fn next_bid(bids: Scale, bid: Int) -> Int? {
 pub proof fn a_step_is_in_the_governing_band(rules: Rules, number: Int) {
   claim rules.has_step_at(number)
     == any i, band in rules.bands { rules.governs(i, number) and band.has_step_at(number) }
+  claim rules.bands_give(number) == rules.has_step_at(number)
 }
 
 pub proof fn a_step_is_at_any_offset(band: Band, number: Int) {
@@ -55,6 +56,7 @@ pub proof fn a_step_is_at_any_offset(band: Band, number: Int) {
 
   claim band.has_step_at(number)
     == any offset in band.offsets { (number - band.origin - offset) % band.step == 0 }
+  claim band.pattern_has(number) == band.has_step_at(number)
 }
 
 fn main() {
