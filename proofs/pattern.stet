@@ -47,6 +47,8 @@ internal proof fn Pattern.ranks_in_range(self, from: Int, through: Int) {
     @rank_grows(value)
     @ranks_are_ordered(value, from - 1)
     @ranks_are_ordered(from - 1, value - 1)
+
+    // These two do for `through` what the two above do for `from`.
     @ranks_are_ordered(value, through)
     @ranks_are_ordered(through, value - 1)
   }
