@@ -66,12 +66,15 @@ pub spec fn Band.pattern_has(self, number: Int) -> Bool {
   @step >= 1 and any offset in @offsets { (number - @origin - offset) % @step == 0 }
 }
 
-// The harm that mustn't happen: rules that were written without offsets change their meaning. The
-// band leaves them out, so that this checks their default as well as the definition above.
-pub proof fn a_band_without_offsets_is_even(from: Int, step: Int, origin: Int, number: Int) {
-  require step >= 1
+// The harm that mustn't happen: rules that were written without offsets change their meaning.
+//
+// A band has the default offsets if it equals a copy that leaves them out, so this checks that
+// default too. It takes a Band, since a proof's own Ints have no bounds, and building one from
+// those would stop importers from assuming a release's claims.
+pub proof fn a_band_without_offsets_is_even(band: Band, number: Int) {
+  require band.step >= 1, band == Band { from: band.from, step: band.step, origin: band.origin }
 
-  claim Band { from, step, origin }.pattern_has(number) == ((number - origin) % step == 0)
+  claim band.pattern_has(number) == ((number - band.origin) % band.step == 0)
 }
 
 // How many steps lead from one allowed value to another, which is negative on the way down.
